@@ -1,0 +1,64 @@
+// sampler --listen HOST:PORT
+//
+// A UDP server that tells each service what share of its requests to record.
+
+import cli
+import io
+import net
+import serving
+import tasks
+import ./reply
+import ./report
+import ./rounds { RoundTime }
+
+const max_datagram_size = 65_535  // UDP has none larger.
+
+data Options is cli.Cli {
+  listen: net.Address,  // where instances send their reports
+}
+
+fn answer(datagram: [u8], time: RoundTime) -> Text? {
+  request = report.parse(datagram) catch e {
+    return match e {
+      :not_a_report => none
+      :bad_line(id, number) => reply.bad_line(id, number)
+    }
+  }
+
+  reply.clock(request.id, time)
+}
+
+// Answers one datagram at a time. Returns true if it was canceled, and false if the socket failed.
+fn serve(socket: net.Socket) -> Bool {
+  // The date is read only once, so setting the clock later can't repeat a round or cut one short.
+  started = Clock.monotonic()
+  started_since_1970 = Clock.now() - Moment.epoch()
+
+  var datagram = List<u8>()
+  datagram.reserve(max_datagram_size + 1)
+  loop {
+    datagram.clear()
+    match Udp.receive(socket, edit datagram, max_datagram_size) {
+      :ok(_, sender) => {
+        time = rounds.round_time(started_since_1970 + (Clock.monotonic() - started), 10)
+        text = answer(datagram, time) else continue
+
+        // An instance that gets no reply sends its report again.
+        _ = Udp.reply(socket, sender, text)
+      }
+      :refused | :timed_out => {}
+      :closed | :canceled | :malformed => return tasks.is_canceled()
+    }
+  }
+}
+
+// The exit code is 2 for a bad option, and 1 for any other failure.
+fn main() -> u8 {
+  Options { listen: address } = cli.read<Options>("sampler") catch e { return cli.report(e) }
+  _serving = serving.begin()
+  socket = net.listen_udp(address.host, address.port)
+  port = LocalPort.of_socket(socket) else return io.report(1, "the socket has no port")
+  Console.line("listening on {address.line_with_port(port)}")
+  was_told_to_stop = tasks.cancel_when(() => serve(socket), () => { _ = Signal.wait_for_term() })
+  if was_told_to_stop { 0 } else { io.report(1, "the socket failed") }
+}

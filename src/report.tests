@@ -1,0 +1,47 @@
+test "a report lists operations, whose names may have spaces" (has_last_newline: Bool) {
+  ending = if has_last_newline { "\n" } else { "" }
+  report = parse("report 7 shop web-1 42\n1200 3 4000 POST /orders\n0 0 1 café{ending}")
+  expect report.id == 7 and report.round == 42
+  expect report.service == "shop" and report.instance == "web-1"
+  expect report.counts.keys() == ["POST /orders", "café"]
+  expect report.counts["POST /orders"] == Count { requests: 1200, errors: 3, trace_bytes: 4000 }
+}
+
+test "the largest values are accepted" {
+  name = "n".repeat(64)
+  line = "1000000000 1000000000 1000000000 {"o".repeat(200)}"
+  report = parse("report 18446744073709551615 {name} {name} 9223372036854775807\n{line}")
+  expect report.counts.size == 1
+}
+
+test "a datagram that doesn't begin with the verb and an id isn't a report" {
+  datagram = each("", "\n", "report", "report x a b 1", "report -1 a b 1", "clock 1 2 3 4")
+  expect parse(datagram) fails :not_a_report
+}
+
+test "a bad header is line 1" {
+  rest = each("", " a b", " a b 1 2", " a  1", " a b -1", " é b 1", " a b 9223372036854775808")
+  expect parse("report 7{rest}") fails :bad_line(7, 1)
+  expect parse("report 7 a {"n".repeat(65)} 1") fails :bad_line(7, 1)
+}
+
+test "a bad count is named by its line" {
+  line = each(
+    "",
+    "1 0 10",
+    "1 0 10 ",
+    "1 0 10  pay",
+    "1 0 10 pay\r",
+    "1 0 10 a\tb",
+    "1 2 10 pay",
+    "-1 0 10 pay",
+    "1 0 0 pay",
+    "1000000001 0 10 pay",
+    "1 0 1000000001 pay",
+    "1 0 10 first",
+  )
+  expect parse("report 7 a b 1\n1 0 10 first\n{line}\n") fails :bad_line(7, 3)
+}
+
+expect parse("report 7 a b 1\n1 0 10 {"o".repeat(201)}") fails :bad_line(7, 2)
+expect parse(concat(["report 7 a b 1\n1 0 10 ", [0xff]])) fails :bad_line(7, 2)
