@@ -1,0 +1,109 @@
+// Divides one round's budget among the teams, and each team's part among its operations.
+import ./shares { Bytes, Supply, Want, Weight }
+
+// Minimums come before weights, but only up to `reserve`. Otherwise a team could take the whole
+// budget by having enough operations.
+pub data Budget { bytes: Supply, reserve: Supply } where reserve <= bytes
+
+// What an operation or a team asks for. `demand` is enough to record all of its requests.
+pub data Need { minimum: Bytes, demand: Bytes, weight: Weight } where minimum <= demand
+
+pub data TeamNeeds { weight: Weight, operations: List<Need> }
+
+pub spec fn TeamNeeds.demand(self) -> Int { @operations.sum(need => need.demand) }
+
+pub spec fn TeamNeeds.minimum(self) -> Int { @operations.sum(need => need.minimum) }
+
+// A team's part of `bytes` by weight alone, which doesn't depend on what anyone reports.
+pub spec fn part_by_weight(bytes: Int, weight: Int, total_weight: Int) -> Int {
+  if total_weight > 0 { bytes / total_weight * weight } else { 0 }
+}
+
+fn TeamNeeds.total(self) -> Need {
+  claim result.minimum == @minimum() and result.demand == @demand() and result.weight == @weight
+
+  Need {
+    minimum: @operations.sum(need => need.minimum),
+    demand: @operations.sum(need => need.demand),
+    weight: @weight,
+  }
+}
+
+// Pays the minimums out of the reserve, and then divides the remainder by weight.
+fn split(budget: Budget, needs: [Need]) -> List<Supply> {
+  spec total_weight = needs.sum(need => need.weight)
+  claim result.size == needs.size
+  claim result.sum() == min(budget.bytes, needs.sum(need => need.demand))
+  claim every at, need in needs { result[at] <= need.demand }
+  claim every at, need in needs {
+    guaranteed = part_by_weight(budget.bytes - budget.reserve, need.weight, total_weight)
+    result[at] >= min(need.demand, guaranteed)
+  }
+
+  claim every at, need in needs {
+    result[at] >= min(need.minimum, part_by_weight(budget.reserve, need.weight, total_weight))
+  }
+
+  claim if needs.sum(need => need.minimum) <= budget.reserve {
+    every at, need in needs { result[at] >= need.minimum }
+  }
+
+  minimums = needs.map(need => Want { bytes: need.minimum, weight: need.weight })
+  firsts = shares.divide(budget.reserve, minimums)
+  unmet = List.filled_by(needs.size, at => {
+    Want { bytes: needs[at].demand - firsts[at], weight: needs[at].weight }
+  })
+
+  seconds = shares.divide(budget.bytes - firsts.sum(), unmet)
+  List.filled_by(needs.size, at => Supply(firsts[at] + seconds[at]))
+}
+
+// Returns the bytes for each operation of each team.
+pub fn allot(budget: Budget, teams: [TeamNeeds]) -> List<List<Supply>> {
+  spec total_weight = teams.sum(team => team.weight)
+  claim result.size == teams.size
+  claim every t, team in teams { result[t].size == team.operations.size }
+
+  // The budget is never exceeded, and none of it is left while an operation could use it.
+  claim result.sum(row => row.sum()) == min(budget.bytes, teams.sum(team => team.demand()))
+
+  // No operation is allotted more than it could use.
+  claim every t, team in teams {
+    every at, need in team.operations { result[t][at] <= need.demand }
+  }
+
+  // Whatever the other teams ask for, each gets its guaranteed share if it can use it.
+  claim every t, team in teams {
+    guaranteed = part_by_weight(budget.bytes - budget.reserve, team.weight, total_weight)
+    result[t].sum() >= min(team.demand(), guaranteed)
+  }
+
+  // An operation gets its minimum if all the minimums fit in the reserve, or if its own team's fit
+  // in that team's part of the reserve.
+  claim every t, team in teams {
+    if teams.sum(each => each.minimum()) <= budget.reserve
+        or team.minimum() <= part_by_weight(budget.reserve, team.weight, total_weight) {
+      every at, need in team.operations { result[t][at] >= need.minimum }
+    }
+  }
+
+  totals = teams.map(team => team.total())
+  parts = split(budget, totals)
+  prove totals.sum(need => need.weight) == total_weight
+  prove totals.sum(need => need.minimum) == teams.sum(team => team.minimum())
+  prove totals.sum(need => need.demand) == teams.sum(team => team.demand())
+
+  // A team's operations don't need protecting from each other's minimums, so all of it is reserve.
+  rows = List.filled_by(teams.size, t => {
+    split(Budget { bytes: parts[t], reserve: parts[t] }, teams[t].operations)
+  })
+
+  prove every t in 0..teams.size { rows[t].sum() == parts[t] }
+  prove every t, team in teams {
+    if team.minimum() <= parts[t] {
+      every at, need in team.operations { rows[t][at] >= need.minimum }
+    }
+  }
+
+  rows
+}

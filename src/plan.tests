@@ -1,0 +1,44 @@
+const budget = Budget { bytes: 1000, reserve: 200 }
+
+// An operation whose minimum is 10 bytes, if it can use that many.
+fn need(demand: Bytes, weight: Weight = 1) -> Need {
+  Need { minimum: min(demand, 10), demand, weight }
+}
+
+fn team(weight: Weight, take operations: List<Need>) -> TeamNeeds {
+  TeamNeeds { weight, operations }
+}
+
+expect allot(budget, []) == []
+expect allot(budget, [team(1, []), team(1, [need(30), need(0)])]) == [[], [30, 0]]
+
+test "minimums come first, and teams divide the remainder by weight" {
+  teams = [team(3, [need(9000)]), team(1, [need(9000)])]
+  expect allot(budget, teams) == [[10 + 735], [10 + 245]]
+}
+
+test "a quiet team's allowance goes to the others" {
+  teams = [team(8, [need(100)]), team(1, [need(9000)]), team(1, [need(9000)])]
+  expect allot(budget, teams) == [[100], [450], [450]]
+}
+
+test "a rare operation is recorded in full, even in a team with almost no weight" {
+  teams = [team(1000, [need(9000)]), team(1, [need(9000), need(7)])]
+  expect allot(budget, teams) == [[983], [10, 7]]
+}
+
+test "a team can't take another's share by having many operations" {
+  rows = allot(budget, [team(1, List.filled(500, need(10))), team(1, [need(9000)])])
+  expect rows[0].sum() == 190 + 400
+  expect rows[1] == [10 + 400]
+}
+
+test "an operation's weight counts only inside its team" {
+  teams = [team(1, [need(9000, 4), need(9000)]), team(1, [need(9000), need(9000)])]
+  expect allot(budget, teams) == [[394, 106], [250, 250]]
+}
+
+test "minimums are cut when even the whole budget can't pay them" {
+  tiny = Budget { bytes: 12, reserve: 2 }
+  expect allot(tiny, [team(1, [need(10), need(10), need(2)])]) == [[5, 5, 2]]
+}
