@@ -1,0 +1,84 @@
+// Estimates what an operation needs from its last few rounds.
+//
+// The estimate is the busiest of them and not their average. So it rises at once, and a burst that
+// comes back after a lull doesn't meet a rate that was set for the lull.
+import ./census { Total, Traffic }
+import ./plan { Need }
+import ./rounds { Round }
+import ./shares { Weight }
+
+pub const rounds_remembered = 6
+const max_weight = 10
+
+pub type MinimumTraces = Int where 1 <= it <= 10_000
+
+// A round in which the operation was called.
+pub data Sample { round: Round, traffic: Traffic } where traffic.requests > 0
+
+// `latest` outlives its place in `recent`, to say how large a trace of an idle operation is.
+pub type History {
+  pub readonly recent: List<Sample>,
+  pub readonly latest: Sample,
+  last_reported: Round,
+}
+
+fn is_recent(round: Round, now: Round) -> Bool { now - round < rounds_remembered }
+
+pub fn History.new(first: Sample) -> History {
+  History { recent: [first], latest: first, last_reported: first.round }
+}
+
+// Call this once for each round in which the operation was reported, even with no requests.
+pub fn History.add(edit self, round: Round, traffic: Traffic) {
+  claim every sample in @recent { round - sample.round < rounds_remembered }
+  claim if traffic.requests > 0 { @recent.has(Sample { round, traffic }) }
+
+  @last_reported = round
+  @recent.retain(sample => is_recent(sample.round, round))
+  if traffic.requests > 0 {
+    @latest = Sample { round, traffic }
+    @recent.push(@latest)
+  }
+}
+
+// True once no instance has mentioned the operation for a while.
+pub fn History.is_abandoned(self, now: Round) -> Bool { not is_recent(@last_reported, now) }
+
+// What it takes to record `traces` of the sample's requests, or all of them if there are fewer.
+fn Sample.cost(self, traces: MinimumTraces) -> Total {
+  claim 1 <= result <= @traffic.bytes
+  claim if traces >= @traffic.requests {
+    result == @traffic.bytes
+  } else {
+    0 <= result * @traffic.requests - traces * @traffic.bytes < @traffic.requests
+  }
+
+  (@traffic.bytes * min(traces, @traffic.requests)).ceil_div(@traffic.requests)
+}
+
+// Each whole percent of the round's requests that failed adds one to the weight.
+fn Sample.weight(self) -> Weight {
+  min(1 + @traffic.errors * 100 / @traffic.requests, max_weight)
+}
+
+pub fn History.need(self, minimum_traces: MinimumTraces) -> Need {
+  claim 1 <= result.demand <= census.max_total
+
+  // The demand covers every recent round, and is no more than one of them really had.
+  claim every sample in @recent { result.demand >= sample.traffic.bytes }
+  claim if @recent.is_empty() {
+    result.demand == @latest.cost(1)
+  } else {
+    any sample in @recent { result.demand == sample.traffic.bytes }
+  }
+
+  busiest = @recent.max_by(sample => sample.traffic.bytes) else {
+    one_trace = @latest.cost(1)
+    return Need { minimum: one_trace, demand: one_trace, weight: 1 }
+  }
+
+  var weight: Weight = 1
+  for sample in @recent { weight = max(weight, sample.weight()) }
+
+  Need { minimum: busiest.cost(minimum_traces), demand: busiest.traffic.bytes, weight }
+}
