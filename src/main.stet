@@ -1,4 +1,4 @@
-// sampler --listen HOST:PORT
+// sampler --listen HOST:PORT --config FILE
 //
 // A UDP server that tells each service what share of its requests to record.
 
@@ -6,7 +6,9 @@ import cli
 import io
 import net
 import serving
+import settings
 import tasks
+import ./config { Config }
 import ./reply
 import ./report
 import ./rounds { RoundTime }
@@ -15,6 +17,7 @@ const max_datagram_size = 65_535  // UDP has none larger.
 
 data Options is cli.Cli {
   listen: net.Address,  // where instances send their reports
+  config: cli.File,     // a JSON file with the budget and the teams
 }
 
 fn answer(datagram: [u8], time: RoundTime) -> Text? {
@@ -29,7 +32,7 @@ fn answer(datagram: [u8], time: RoundTime) -> Text? {
 }
 
 // Answers one datagram at a time. Returns true if it was canceled, and false if the socket failed.
-fn serve(socket: net.Socket) -> Bool {
+fn serve(socket: net.Socket, config: Config) -> Bool {
   // The date is read only once, so setting the clock later can't repeat a round or cut one short.
   started = Clock.monotonic()
   started_since_1970 = Clock.now() - Moment.epoch()
@@ -40,7 +43,8 @@ fn serve(socket: net.Socket) -> Bool {
     datagram.clear()
     match Udp.receive(socket, edit datagram, max_datagram_size) {
       :ok(_, sender) => {
-        time = rounds.round_time(started_since_1970 + (Clock.monotonic() - started), 10)
+        since_1970 = started_since_1970 + (Clock.monotonic() - started)
+        time = rounds.round_time(since_1970, config.round_seconds)
         text = answer(datagram, time) else continue
 
         // An instance that gets no reply sends its report again.
@@ -52,13 +56,18 @@ fn serve(socket: net.Socket) -> Bool {
   }
 }
 
-// The exit code is 2 for a bad option, and 1 for any other failure.
+// The exit code is 2 for a bad option or config, and 1 for any other failure.
 fn main() -> u8 {
-  Options { listen: address } = cli.read<Options>("sampler") catch e { return cli.report(e) }
+  Options { listen: address, config: file } = cli.read<Options>("sampler") catch e {
+    return cli.report(e)
+  }
+
+  config = settings.json_file<Config>(file.path())
   _serving = serving.begin()
   socket = net.listen_udp(address.host, address.port)
   port = LocalPort.of_socket(socket) else return io.report(1, "the socket has no port")
   Console.line("listening on {address.line_with_port(port)}")
-  was_told_to_stop = tasks.cancel_when(() => serve(socket), () => { _ = Signal.wait_for_term() })
+  was_told_to_stop =
+    tasks.cancel_when(() => serve(socket, config), () => { _ = Signal.wait_for_term() })
   if was_told_to_stop { 0 } else { io.report(1, "the socket failed") }
 }

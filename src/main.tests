@@ -3,8 +3,18 @@ import server/scenarios { checkpoint, move_clock, send_sigterm, udp_connect_to, 
 
 with scenarios
 
+const arguments: List<Str> = ["--listen", "127.0.0.1:8090", "--config", "config.json"]
+
+// Each round lasts 10 seconds, and has a million bytes.
+const two_teams = """
+  \{"bytes_per_second": 100000, "teams": [
+    \{"name": "payments", "weight": 3, "services": ["shop", "billing"]},
+    \{"name": "discovery", "weight": 1, "services": ["search"]}
+  ]}
+  """
+
 fn with_server(scenario: fn()) {
-  scenarios.run(main, settings: ["--listen", "127.0.0.1:8090"], scenario)
+  scenarios.run(main, settings: arguments, files: [("config.json", two_teams)], scenario)
 }
 
 // Sends a datagram, and returns the reply, which is empty if there was none.
@@ -59,5 +69,14 @@ test "the server stops at once when it's told to" {
     since = checkpoint()
     send_sigterm()
     expect since.exit_codes() == [0] and checkpoint().at - since.at < 1000
+  })
+}
+
+test "a bad config stops the server from starting, and says why" {
+  bad = two_teams.replace("search", "shop")
+  scenarios.run(main, autostart: false, files: [("config.json", bad)], () => {
+    since = checkpoint()
+    _ = scenarios.run_command(arguments.join(" "))
+    expect since.exit_codes() == [2] and since.was_logged("a service is listed twice")
   })
 }
