@@ -1,0 +1,151 @@
+import ./config { TeamConfig }
+import ./grants { full_rate }
+
+// A round has 10,000 bytes, of which 2,000 are the reserve.
+const two_teams = Config {
+  bytes_per_second: 1000,
+  minimum_traces: 1,
+  teams: [
+    TeamConfig { name: "payments", weight: 3, services: ["shop", "billing"] },
+    TeamConfig { name: "discovery", weight: 1, services: ["search"] },
+  ],
+}
+
+// Sends a report during `round`, and returns its rates. `sender` is a service and an instance.
+fn Sampler.send(edit self, round: Round, sender: Str, lines: Str) -> List<Rate> {
+  @advance(round)
+  @submit(report.parse("report 1 {sender} {round - 1}\n{lines}")).rates.map(((_, rate)) => rate)
+}
+
+test "an operation's demand is the total of its instances" {
+  var sampler = Sampler(two_teams)
+  expect sampler.send(1, "shop a", "300 0 100 pay") == [0]
+  expect sampler.send(1, "shop b", "100 0 100 pay") == [0]
+  expect sampler.send(2, "shop a", "300 0 100 pay") == [full_rate / 4]
+  expect sampler.send(2, "shop b", "100 0 100 pay") == [full_rate / 4]
+}
+
+test "two services can have operations with the same name" {
+  var sampler = Sampler(two_teams)
+  _ = sampler.send(1, "shop a", "10 0 100 ping")
+  _ = sampler.send(1, "billing a", "900 0 100 ping")
+  expect sampler.send(2, "shop a", "0 0 100 ping") == [full_rate]
+  expect sampler.send(2, "billing a", "0 0 100 ping") == [full_rate / 10]
+}
+
+test "an instance gets a rate only for what it reported in the last round" {
+  var sampler = Sampler(two_teams)
+  _ = sampler.send(1, "shop a", "1 0 100 pay")
+  _ = sampler.send(1, "shop b", "1 0 100 view")
+  expect sampler.send(2, "shop b", "1 0 100 pay\n1 0 100 view") == [0, full_rate]
+  expect sampler.send(4, "shop b", "1 0 100 pay\n1 0 100 view") == [0, 0]
+}
+
+test "an operation that was never called gets nothing, and an idle one stays visible" {
+  var sampler = Sampler(two_teams)
+  _ = sampler.send(1, "shop a", "0 0 100 unused\n7 0 100 idle")
+  for round in 2..50 {
+    expect sampler.send(round, "shop a", "0 0 100 unused\n0 0 100 idle") == [0, full_rate]
+  }
+
+  expect sampler.grants.by_operation.values().map(grant => grant.bytes) == [100]
+}
+
+test "an operation that's left out for six rounds is forgotten" {
+  (round, rate) = each((6, full_rate), (7, 0))
+  var sampler = Sampler(two_teams)
+  _ = sampler.send(1, "shop a", "7 0 100 idle")
+  _ = sampler.send(round, "shop a", "0 0 100 idle")
+  expect sampler.send(round + 1, "shop a", "0 0 100 idle") == [rate]
+}
+
+test "a report for another round, or an unknown service, is refused" {
+  var sampler = Sampler(two_teams)
+  sampler.advance(10)
+  expect sampler.submit(report.parse("report 1 shop a {each(0, 8, 10, 11)}")) fails :wrong_round
+  expect sampler.submit(report.parse("report 1 mall a 9")) fails :unknown_service
+}
+
+test "a team that's over its quota doesn't affect another" {
+  var sampler = Sampler(two_teams)
+  sampler.advance(1)
+  lines = List.filled_by(census.max_operations + 3, n => "1000 0 100 item {n}").join("\n")
+  expect sampler.submit(report.parse("report 1 shop a 0\n{lines}")).lines_over_quota == 3
+  _ = sampler.send(1, "search a", "20 0 100 find")
+  expect sampler.send(2, "search a", "20 0 100 find") == [full_rate]
+}
+
+type Service = shop | billing | search
+type Pick = first | second
+
+data Line { service: Service, instance: Pick, operation: Pick, requests: u8, trace_bytes: u8 }
+
+// `copy_of` sends an earlier datagram again, which may be from any round.
+type Step = send(Line) | copy_of(u8) | next_round | skip_a_round
+
+fn Line.size(self) -> Int { Int(@trace_bytes) + 1 }
+
+fn Line.key(self) -> Operation { Operation { service: @service.name, name: @operation.name } }
+
+fn Line.as_report(self, round: Round) -> Report {
+  header = "report 1 {@service.name} {@instance.name} {round - 1}"
+  report.parse("{header}\n{@requests} {@requests / 50} {@size()} {@operation.name}")
+}
+
+// The model is a log of the first line from each instance about each operation, in each round.
+fn logged_bytes(log: [(Int, Line)], round: Int, operation: Operation) -> Int {
+  log
+    .filter(((at, line)) => at == round and line.key() == operation)
+    .sum(((_, line)) => Int(line.requests) * line.size())
+}
+
+fn check_plan(sampler: Sampler, log: [(Int, Line)]) {
+  last = sampler.round - 1
+  var demands = [0, 0], allotted = [0, 0]
+  for service in Service.all {
+    team = if service is :search { 1 } else { 0 }
+    for pick in Pick.all {
+      operation = Operation { service: service.name, name: pick.name }
+      busiest = List.filled_by(6, age => logged_bytes(log, last - age, operation)).max() else never
+      is_reported = log.any(((at, line)) => at == last and line.key() == operation)
+      grant = sampler.grants.by_operation.get(operation) else {
+        expect not is_reported or busiest == 0
+        continue
+      }
+
+      // An idle operation has one trace, and none here is over 256 bytes.
+      expect is_reported and if busiest > 0 { grant.demand == busiest } else { grant.demand <= 256 }
+      expect 0 < grant.bytes <= grant.demand
+      demands[team] += grant.demand
+      allotted[team] += grant.bytes
+    }
+  }
+
+  expect allotted.sum() == min(10_000, demands.sum())
+  expect allotted[0] >= min(6000, demands[0]) and allotted[1] >= min(2000, demands[1])
+}
+
+test "every plan keeps the rules, whatever is sent or repeated" (steps: List<Step>) {
+  var sampler = Sampler(two_teams), log = List<(Int, Line)>(), sent = List<Report>()
+  sampler.advance(1)
+  for step in steps + [:next_round] {
+    match step {
+      :send(line) => {
+        sent.push(line.as_report(sampler.round))
+        _ = sampler.submit(sent[sent.size - 1])
+        is_first = not log.any(((at, other)) => {
+          at == sampler.round and other.key() == line.key() and other.instance == line.instance
+        })
+
+        if is_first { log.push((sampler.round, line)) }
+      }
+      :copy_of(n) => if not sent.is_empty() {
+        _ = sampler.submit(sent[n % sent.size]) catch :wrong_round { continue }
+      }
+      :next_round => sampler.advance(sampler.round + 1)
+      :skip_a_round => sampler.advance(sampler.round + 2)
+    }
+
+    check_plan(sampler, log)
+  }
+}
