@@ -1,5 +1,12 @@
 // Writes the replies. None begins with "report", so two servers can't keep each other talking.
+import ./grants { Rate, full_rate }
 import ./rounds { RoundTime }
+import ./sampler { OperationRate }
+
+// A datagram of this size crosses any ordinary network in one piece.
+pub const max_size = 1200
+
+const max_rate_size = "0.123456789".size
 
 fn time_fields(time: RoundTime) -> Text { "{time.round} {time.left_ms} {time.length_ms}" }
 
@@ -7,3 +14,84 @@ fn time_fields(time: RoundTime) -> Text { "{time.round} {time.left_ms} {time.len
 pub fn clock(id: u64, time: RoundTime) -> Text { "clock {id} {time_fields(time)}\n" }
 
 pub fn bad_line(id: u64, number: Int) -> Text { "error {id} bad-line {number}\n" }
+
+pub fn unknown_service(id: u64) -> Text { "error {id} unknown-service\n" }
+
+// Writes a rate exactly, as a decimal from 0 to 1.
+fn rate_text(rate: Rate) -> Text {
+  if rate == 0 { return "0" }
+  if rate == full_rate { return "1" }
+  var digits = rate.zero_pad(9)
+  while digits.ends_with("0") { _ = digits.pop() }
+  "0.{digits}"
+}
+
+fn rate_line(entry: OperationRate) -> Text { "{rate_text(entry.rate)} {entry.name}\n" }
+
+// Item n of the result is the sum of the first n numbers.
+fn running_totals(numbers: [Int]) -> List<Int> {
+  var totals: List<Int> = [0]
+  for at, number in numbers { totals.push(totals[at] + number) }
+  totals
+}
+
+// Chooses a range of `rising`, which is sorted by rate, to leave out so that the rest fits. All of
+// that range will get its lowest rate, so this picks the one that loses the least.
+fn cheapest_omission(rising: [OperationRate], room: Size) -> (Int, Int) {
+  sizes = running_totals(rising.map(entry => rate_line(entry).size))
+  sums = running_totals(rising.map(entry => Int(entry.rate)))
+  var best = (0, rising.size), least_loss = Int.max_value(), end = 0
+  for start, lowest in rising {
+    if sizes[start] > room { break }
+    end = max(end, start)
+    while sizes[start] + sizes[rising.size] - sizes[end] > room { end += 1 }
+    loss = sums[end] - sums[start] - (end - start) * lowest.rate
+    if loss < least_loss {
+      best = (start, end)
+      least_loss = loss
+    }
+  }
+
+  best
+}
+
+// `lines` is the text of `listed`. `default` is for the others, and is none if there aren't any.
+data Listing { listed: List<OperationRate> = [], lines: Text = "", default: Rate? = none }
+
+fn fit(entries: [OperationRate], room: Size) -> Listing {
+  claim result.lines.size <= room
+  claim every entry in result.listed { entries.has(entry) }
+
+  // The default is safe: it's no higher than the rate of any operation that it stands for.
+  claim every entry in entries {
+    result.listed.has(entry) or (result.default is some(rate) and rate <= entry.rate)
+  }
+
+  rising = entries.sorted_by(entry => entry.rate)
+  (start, end) = cheapest_omission(rising, room)
+  var listing = Listing {}
+  for at, entry in rising {
+    invariant every done in rising[..at] {
+      listing.listed.has(done) or (listing.default is some(rate) and rate <= done.rate)
+    }
+
+    line = rate_line(entry)
+    if not (start <= at < end) and line.size <= room - listing.lines.size {
+      listing.listed.push(entry)
+      listing.lines.add(line)
+    } else {
+      listing.default = min(entry.rate, listing.default else full_rate)
+    }
+  }
+
+  listing
+}
+
+// Tells an instance its rates for the round after this one.
+pub fn rates(id: u64, time: RoundTime, entries: [OperationRate]) -> Text {
+  claim result.size <= max_size
+
+  header = "rates {id} {time_fields(time)}"
+  listing = fit(entries, max_size - header.size - max_rate_size - 2)
+  "{header} {rate_text(listing.default else 0)}\n{listing.lines}"
+}

@@ -21,8 +21,10 @@ pub type Sampler {
 
 pub type Refusal = unknown_service | wrong_round
 
+pub data OperationRate { name: Text, rate: Rate }
+
 // `rates` has one for each of the report's operations.
-pub data Answer { rates: List<(Text, Rate)>, lines_over_quota: Size }
+pub data Answer { rates: List<OperationRate>, lines_over_quota: Size }
 
 pub fn Sampler.new(config: Config) -> Sampler {
   claim result.grants.budget == config.budget()
@@ -76,7 +78,7 @@ pub fn Sampler.submit(edit self, report: Report) -> Answer fails Refusal {
   lines_over_quota = team.count(report)
   rates = report.counts.map((name, _) => {
     operation = Operation { service: report.service, name }
-    (copy name, rate_for(@grants, team, operation, report.instance))
+    OperationRate { name, rate: rate_for(@grants, team, operation, report.instance) }
   })
 
   Answer { rates, lines_over_quota }

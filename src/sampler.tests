@@ -14,7 +14,7 @@ const two_teams = Config {
 // Sends a report during `round`, and returns its rates. `sender` is a service and an instance.
 fn Sampler.send(edit self, round: Round, sender: Str, lines: Str) -> List<Rate> {
   @advance(round)
-  @submit(report.parse("report 1 {sender} {round - 1}\n{lines}")).rates.map(((_, rate)) => rate)
+  @submit(report.parse("report 1 {sender} {round - 1}\n{lines}")).rates.map(entry => entry.rate)
 }
 
 test "an operation's demand is the total of its instances" {

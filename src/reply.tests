@@ -1,0 +1,56 @@
+const noon = RoundTime { round: 42, left_ms: 6400, length_ms: 10_000 }
+
+fn entry(name: Str, rate: Rate) -> OperationRate { OperationRate { name, rate } }
+
+fn many(count: Size, prefix: Str, rate: Rate) -> List<OperationRate> {
+  List.filled_by(count, n => entry("{prefix} operation {n}", rate))
+}
+
+// Reads a reply as an instance would, and returns the rate that it gives an operation.
+fn rate_in(reply: Str, name: Str) -> Int {
+  lines = reply.lines()
+  field = match lines[1..].first_where(line => line.cut(' ').1 == name) {
+    some(line) => line.cut(' ').0
+    none => lines[0].words().last() else never
+  }
+
+  ((field.to_float() else panic("not a rate")) * 1e9).round().to_int() else never
+}
+
+expect rates(7, noon, []) == "rates 7 42 6400 10000 0\n"
+
+test "if every operation fits, they're all listed, and the default is 0" {
+  entries = [entry("GET /a", full_rate), entry("b", 12_500_000), entry("c", 1), entry("d", 0)]
+  expect rates(7, noon, entries)
+    == "rates 7 42 6400 10000 0\n0 d\n0.000000001 c\n0.0125 b\n1 GET /a\n"
+}
+
+test "many operations with the same rate are covered by the default, at no loss" {
+  entries = each(
+    many(500, "rare", full_rate) + many(5, "busy", 1000),
+    many(5, "rare", full_rate) + many(500, "busy", 1000),
+    many(5, "rare", full_rate) + many(500, "busy", 1000) + many(5, "unused", 0),
+  )
+  reply = rates(7, noon, entries)
+  expect entries.all(each => rate_in(reply, each.name) == each.rate)
+}
+
+test "when something has to be lost, rare operations stay visible" {
+  busy = List.filled_by(500, n => entry("busy {n}", 1000 + n))
+  reply = rates(7, noon, busy + many(5, "rare", full_rate))
+  expect rate_in(reply, "rare operation 4") == full_rate
+  expect busy.all(each => 1000 <= rate_in(reply, each.name) <= each.rate)
+}
+
+test "a reply fits, and gives no operation more than its rate" (id: u64, drawn: List<(u8, Rate)>) {
+  var entries = List<OperationRate>()
+  for at, (padding, rate) in drawn { entries.push(entry("op{at}{"x".repeat(padding)}", rate)) }
+
+  reply = rates(id, noon, entries)
+  expect reply.size <= 1200
+  for each in entries {
+    is_listed = reply.contains(" {each.name}\n")
+    given = rate_in(reply, each.name)
+    expect given <= each.rate and (given == each.rate or not is_listed)
+  }
+}
