@@ -9,9 +9,8 @@ import serving
 import settings
 import tasks
 import ./config { Config }
-import ./reply
-import ./report
-import ./rounds { RoundTime }
+import ./rounds
+import ./server { Server }
 
 const max_datagram_size = 65_535  // UDP has none larger.
 
@@ -20,24 +19,13 @@ data Options is cli.Cli {
   config: cli.File,     // a JSON file with the budget and the teams
 }
 
-fn answer(datagram: [u8], time: RoundTime) -> Text? {
-  request = report.parse(datagram) catch e {
-    return match e {
-      :not_a_report => none
-      :bad_line(id, number) => reply.bad_line(id, number)
-    }
-  }
-
-  reply.clock(request.id, time)
-}
-
 // Answers one datagram at a time. Returns true if it was canceled, and false if the socket failed.
 fn serve(socket: net.Socket, config: Config) -> Bool {
   // The date is read only once, so setting the clock later can't repeat a round or cut one short.
   started = Clock.monotonic()
   started_since_1970 = Clock.now() - Moment.epoch()
 
-  var datagram = List<u8>()
+  var server = Server(config), datagram = List<u8>()
   datagram.reserve(max_datagram_size + 1)
   loop {
     datagram.clear()
@@ -45,7 +33,7 @@ fn serve(socket: net.Socket, config: Config) -> Bool {
       :ok(_, sender) => {
         since_1970 = started_since_1970 + (Clock.monotonic() - started)
         time = rounds.round_time(since_1970, config.round_seconds)
-        text = answer(datagram, time) else continue
+        text = server.answer(datagram, time) else continue
 
         // An instance that gets no reply sends its report again.
         _ = Udp.reply(socket, sender, text)

@@ -1,5 +1,7 @@
 // These tests run the real main on a simulated network and clock.
+import tasks
 import server/scenarios { checkpoint, move_clock, send_sigterm, udp_connect_to, wait, write_bytes }
+import ./rounds { RoundTime }
 
 with scenarios
 
@@ -40,6 +42,95 @@ fn next_round() -> Int {
   time.round + 1
 }
 
+// Sends a report during `round`, and returns the reply from its default rate on.
+fn rates(round: Int, sender: Str, lines: Str, client: Str = "client") -> Text {
+  reply = send("report 7 {sender} {round - 1}\n{lines}", client)
+  expect reply.starts_with("rates 7 {round} ")
+  reply.cut_text(" 10000 ").1 else panic("the reply has no round length")
+}
+
+const orders = "20000 0 1000 POST /orders\n2 1 5000 POST /refunds"
+const queries = "100000 0 500 GET /search"
+
+test "busy teams divide the budget by weight, and a rare operation is recorded in full" {
+  with_server(() => {
+    var round = next_round()
+    expect rates(round, "shop a", orders) == "0\n0 POST /orders\n0 POST /refunds\n"
+    expect rates(round, "search a", queries) == "0\n0 GET /search\n"
+
+    // The minimums are 5,000, 10,000 and 2,500 bytes, and the other 982,500 are divided 3 to 1.
+    round = next_round()
+    expect rates(round, "shop a", orders) == "0\n0.03709375 POST /orders\n1 POST /refunds\n"
+    expect rates(round, "search a", queries) == "0\n0.0049625 GET /search\n"
+  })
+}
+
+test "a team borrows what another doesn't use, and gives it back with the next plan" {
+  with_server(() => {
+    _ = rates(next_round(), "search a", queries)
+
+    var round = next_round()
+    _ = rates(round, "shop a", orders)
+    expect rates(round, "search a", queries) == "0\n0.02 GET /search\n"
+
+    round = next_round()
+    expect rates(round, "search a", queries) == "0\n0.0049625 GET /search\n"
+  })
+}
+
+test "instances that report at once, each from several addresses, are each counted once" {
+  with_server(() => {
+    round = next_round()
+    _ = simulate(only: [], () => tasks.map_index(6, n => {
+      rates(round, "search node-{n % 2}", queries, client: "client-{n}")
+    }))
+
+    expect rates(next_round(), "search node-0", queries) == "0\n0.01 GET /search\n"
+  })
+}
+
+test "a copy of a report that arrives in a later round isn't counted" {
+  with_server(() => {
+    first = next_round()
+    _ = rates(first, "search a", queries)
+
+    second = next_round()
+    _ = rates(second, "search b", queries)
+    expect send("report 7 search a {first - 1}\n{queries}").starts_with("clock 7 {second} ")
+
+    expect rates(next_round(), "search b", queries) == "0\n0.02 GET /search\n"
+  })
+}
+
+test "after a restart, no bytes are given out for a round that the old server had planned" {
+  with_server(() => {
+    _ = rates(next_round(), "search a", queries)
+    round = next_round()
+    expect rates(round, "search a", queries) == "0\n0.02 GET /search\n"
+
+    scenarios.kill()
+    scenarios.start([])
+    expect rates(round, "shop a", orders) == "0\n0 POST /orders\n0 POST /refunds\n"
+
+    // The new server didn't hear from search in time, so it has given all of the bytes to shop.
+    expect next_round() == round + 1
+    expect rates(round + 1, "search a", queries) == "0\n0 GET /search\n"
+    expect rates(round + 1, "shop a", orders) == "0\n0.0495 POST /orders\n1 POST /refunds\n"
+  })
+}
+
+test "a count that's over a quota gets no rate, and is logged once a round" {
+  with_server(() => {
+    huge = "1000000000 0 1000000000 upload"
+    round = next_round()
+    since = checkpoint()
+    _ = rates(round, "shop a", huge)
+    _ = rates(round, "shop b", huge)
+    expect since.log_lines().count(line => line.contains("quota")) == 1
+    expect rates(next_round(), "shop a", huge) == "0\n0 upload\n"
+  })
+}
+
 test "rounds are numbered from 1970, and end when the server said they would" {
   with_server(() => {
     round = next_round()
@@ -56,9 +147,10 @@ test "setting the date doesn't disturb the rounds" {
   })
 }
 
-test "a bad report is told its line, and anything else gets no reply" {
+test "a bad report is told why, and anything else gets no reply" {
   with_server(() => {
     expect send("report 7 shop web-1 1\n1 2 10 pay\n") == "error 7 bad-line 2\n"
+    expect send("report 7 mall web-1 1\n") == "error 7 unknown-service\n"
     expect send("error 7 bad-line 2\n") == ""
     expect send("clock 7 1 1 1\n") == ""
   })

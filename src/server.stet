@@ -1,0 +1,38 @@
+// Takes a datagram and the time, and gives the reply.
+import ./config { Config }
+import ./reply
+import ./report
+import ./rounds { Round, RoundTime }
+import ./sampler { Sampler }
+
+pub type Server { sampler: Sampler, last_warned: Round? = none }
+
+pub fn Server.new(config: Config) -> Server { Server { sampler: Sampler(config) } }
+
+// Returns none for a datagram that deserves no reply.
+pub fn Server.answer(edit self, datagram: [u8], time: RoundTime) -> Text? {
+  claim if result is some(text) { text.size <= 1200 }
+
+  request = report.parse(datagram) catch e {
+    return match e {
+      :not_a_report => none
+      :bad_line(id, number) => reply.bad_line(id, number)
+    }
+  }
+
+  @sampler.advance(time.round)
+  answer = @sampler.submit(request) catch e {
+    return match e {
+      :unknown_service => reply.unknown_service(request.id)
+      :wrong_round => reply.clock(request.id, time)
+    }
+  }
+
+  // Once a round is enough, and a flood of reports mustn't become a flood of log lines.
+  if answer.lines_over_quota > 0 and @last_warned != time.round {
+    @last_warned = time.round
+    Log.line("{request.service} is over its team's quota, so some of its lines weren't counted")
+  }
+
+  reply.rates(request.id, time, answer.rates)
+}
