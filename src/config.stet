@@ -34,6 +34,8 @@ pub fn Config.budget(self) -> Budget {
 
 // Gives each service's team, as a position in `teams`.
 pub fn Config.team_positions(self) -> Map<Text, Size> {
+  claim every _, position in result { position < @teams.size }
+
   var positions = Map<Text, Size>()
   for at, team in @teams {
     for service in team.services { positions[service] = at }

@@ -1,4 +1,5 @@
 // Divides one round's budget among the teams, and each team's part among its operations.
+import ./census { max_operations, max_total }
 import ./shares { Bytes, Supply, Want, Weight }
 
 // Minimums come before weights, but only up to `reserve`. Otherwise a team could take the whole
@@ -8,7 +9,9 @@ pub data Budget { bytes: Supply, reserve: Supply } where reserve <= bytes
 // What an operation or a team asks for. `demand` is enough to record all of its requests.
 pub data Need { minimum: Bytes, demand: Bytes, weight: Weight } where minimum <= demand
 
+// The bounds keep a team's total within an Int.
 pub data TeamNeeds { weight: Weight, operations: List<Need> }
+  where operations.size <= max_operations and operations.all(need => need.demand <= max_total)
 
 pub spec fn TeamNeeds.demand(self) -> Int { @operations.sum(need => need.demand) }
 

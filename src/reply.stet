@@ -29,8 +29,11 @@ fn rate_text(rate: Rate) -> Text {
 fn rate_line(entry: OperationRate) -> Text { "{rate_text(entry.rate)} {entry.name}\n" }
 
 // Item n of the result is the sum of the first n numbers.
-fn running_totals(numbers: [Int]) -> List<Int> {
-  var totals: List<Int> = [0]
+fn running_totals(numbers: [Size]) -> List<i128> {
+  claim result.size == numbers.size + 1
+  claim every n, total in result { 0 <= total <= n * (1 << 56) }
+
+  var totals: List<i128> = [0]
   for at, number in numbers { totals.push(totals[at] + number) }
   totals
 }
@@ -38,14 +41,14 @@ fn running_totals(numbers: [Int]) -> List<Int> {
 // Chooses a range of `rising`, which is sorted by rate, to leave out so that the rest fits. All of
 // that range will get its lowest rate, so this picks the one that loses the least.
 fn cheapest_omission(rising: [OperationRate], room: Size) -> (Int, Int) {
-  sizes = running_totals(rising.map(entry => rate_line(entry).size))
-  sums = running_totals(rising.map(entry => Int(entry.rate)))
-  var best = (0, rising.size), least_loss = Int.max_value(), end = 0
+  sizes = running_totals(rising.map(entry => Size(rate_line(entry).size)))
+  sums = running_totals(rising.map(entry => Size(entry.rate)))
+  var best = (0, rising.size), least_loss = i128.max_value(), end = 0
   for start, lowest in rising {
     if sizes[start] > room { break }
     end = max(end, start)
     while sizes[start] + sizes[rising.size] - sizes[end] > room { end += 1 }
-    loss = sums[end] - sums[start] - (end - start) * lowest.rate
+    loss = sums[end] - sums[start] - i128(end - start) * lowest.rate
     if loss < least_loss {
       best = (start, end)
       least_loss = loss

@@ -18,6 +18,7 @@ pub type Sampler {
   pub readonly round: Round,
   pub readonly grants: Grants,
 }
+  claim every _, position in @team_positions { position < @teams.size }
 
 pub type Refusal = unknown_service | wrong_round
 

@@ -11,6 +11,7 @@ pub fn Server.new(config: Config) -> Server { Server { sampler: Sampler(config) 
 
 // Returns none for a datagram that deserves no reply.
 pub fn Server.answer(edit self, datagram: [u8], time: RoundTime) -> Text? {
+  claim never panics  // A panic here would end the whole server.
   claim if result is some(text) { text.size <= 1200 }
 
   request = report.parse(datagram) catch e {
