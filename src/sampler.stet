@@ -72,6 +72,23 @@ pub fn Sampler.submit(edit self, report: Report) -> Answer fails Refusal {
   claim if fails { identical(self, old self) }
   claim @round == old @round and identical(@grants, old @grants)
 
+  // Sending a line again leaves its operation's traffic as it was.
+  claim every at, team in old @teams {
+    every operation: Operation {
+      if team.open.has(operation, report.instance) {
+        @teams[at].open.traffic(operation) == team.open.traffic(operation)
+      }
+    }
+  }
+
+  // An instance is given an operation's rate in the plan, or nothing.
+  claim if succeeds {
+    every entry in result.rates {
+      operation = Operation { service: report.service, name: entry.name }
+      entry.rate == 0 or entry.rate == @grants.rate(operation)
+    }
+  }
+
   position = @team_positions.get(report.service) else fail :unknown_service
   if report.round != @round - 1 { fail :wrong_round }
 
