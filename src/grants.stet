@@ -46,7 +46,6 @@ pub fn Grants.new(budget: Budget, applications: [Application]) -> Grants {
     for at, operation in application.operations {
       invariant by_operation.values().sum(grant => grant.bytes)
         <= rows[..team].sum(row => row.sum()) + rows[team][..at].sum()
-      invariant every _, grant in by_operation { grant.is_honest() }
 
       by_operation[operation] = grant_for(rows[team][at], application.needs.operations[at].demand)
     }

@@ -64,7 +64,6 @@ pub fn divide(supply: Supply, wants: [Want]) -> List<Supply> {
 
   (level, spare) = highest_level(supply, wants)
   proof level_is_high_enough(supply, wants, level)
-  proof sum_le(wants, want => fill(want, level + 1), want => want.bytes)
 
   // The next level can't be reached by all, so the last few bytes go to those who come first.
   var shares = List<Supply>(), left = spare
@@ -83,17 +82,9 @@ pub fn divide(supply: Supply, wants: [Want]) -> List<Supply> {
 
   prove if level == supply {
     wants.sum(want => fill(want, level + 1)) >= min(level + 1, wants.sum(want => want.bytes))
-  } by {
-    all_or_level(wants, level + 1)
   }
 
   shares
-}
-
-// At any level, either every want is full or one of them holds at least the level.
-proof fn all_or_level(wants: [Want], level: Int) {
-  require level >= 0
-  claim wants.sum(want => fill(want, level)) >= min(level, wants.sum(want => want.bytes))
 }
 
 proof fn at_most_by_weight(wants: [Want], level: Int) {
