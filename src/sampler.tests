@@ -52,7 +52,7 @@ test "an operation that was never called gets nothing, and an idle one stays vis
 }
 
 test "an operation that's left out for six rounds is forgotten" {
-  (round, rate) = each((6, full_rate), (7, 0))
+  (round, rate) = each((7, full_rate), (8, 0))
   var sampler = Sampler(two_teams)
   _ = sampler.send(1, "shop a", "7 0 100 idle")
   _ = sampler.send(round, "shop a", "0 0 100 idle")

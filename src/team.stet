@@ -46,7 +46,6 @@ pub fn Team.count(edit self, report: Report) -> Size {
 // Ends the round in which the open census was taken.
 pub fn Team.close(edit self, round: Round) {
   @closed = replace(edit @open, Census())
-  @histories.retain((_, history) => not history.is_abandoned(round))
   for operation, tally in @closed.tallies {
     if edit @histories.get(operation) is some(history) {
       history.add(round, tally.traffic)
@@ -54,6 +53,8 @@ pub fn Team.close(edit self, round: Round) {
       @histories[operation] = History(Sample { round, traffic: tally.traffic })
     }
   }
+
+  @histories.retain((_, history) => not history.is_abandoned(round))
 }
 
 // Lists the operations that could use some bytes. One that nobody reported in the last round has
