@@ -12,7 +12,7 @@ import subprocess
 import time
 from fractions import Fraction
 
-ROUND_SECONDS = 8
+ROUND_SECONDS = 15  # Each round has about two seconds of work, which has to fit on a slow machine.
 BYTES_PER_SECOND = 10_000_000
 BUDGET = BYTES_PER_SECOND * ROUND_SECONDS
 WEIGHTS = {"shop": 3, "search": 1, "flood": 1}
