@@ -14,3 +14,12 @@
 5. A rare operation gets its minimum, and no allowance is left over while an operation could use it.
 6. No reply lets an operation record more than it was allotted, even by the default rate.
 7. No datagram stops the server, or turns it into a flood against someone else.
+
+## Other rules
+- An instance gets a rate above 0 only for an operation that it also reported in the round before, since the plan has no bytes for traffic that it didn't count. So a new instance, or one whose report was lost, goes without for a round more, and a restart of the server stops recording for a round or two.
+- An operation that nobody reported in the last round is allotted nothing. After six such rounds it's forgotten, and counts as never called.
+- An idle operation's one trace has the average size of the last round in which it was called.
+- In each round, a team can report 10,000 operations and 250,000 lines, and an operation can have 10^14 bytes. A later line isn't counted, so it earns no rate. The server logs that at most once a round.
+- Bytes that don't divide evenly go to the team that's first in the config, or the operation that was reported first.
+- A round's number is the Unix time over the round's length. The server reads the date only at its start, so setting its clock changes nothing until it restarts.
+- Run one server for a budget. If you change `round_seconds` or set the clock, leave it stopped for two of the old rounds, or its new rates may overlap the old ones.

@@ -1,3 +1,108 @@
 # Trace sampling budget
 
-A UDP server that tells each service what share of its requests to record. See SPEC.md.
+A UDP server that tells each service what share of its requests to record. It divides one storage budget among teams by weight, passes unused allowance along, and gives every operation a minimum so that quiet ones stay visible. It keeps nothing on disk, and nobody signs in, so run it on a private network.
+
+## Try it
+
+    stet build
+    tmp/main --listen 127.0.0.1:5778 --config example.json
+
+Then, in bash, send the same counts in two rounds running:
+
+```bash
+exec 3<>/dev/udp/127.0.0.1/5778
+for _ in 1 2; do
+  cat >&3 <<END
+report 7 checkout web-1 $(( $(date +%s) / 10 - 1 ))
+20000 0 1000 POST /orders
+2 1 5000 POST /refunds
+END
+  dd bs=1200 count=1 status=none <&3
+  sleep 10
+done
+```
+
+The first reply's rates are 0, since the plan doesn't know this instance yet. The second records every refund, and spends the rest of the round's million bytes on orders:
+
+    rates 7 179935201 6400 10000 0
+    0.0495 POST /orders
+    1 POST /refunds
+
+## Config
+
+| Field | Means | Range | Default |
+|-|-|-|-|
+| `bytes_per_second` | the budget | 0 to 10^12 | |
+| `teams` | each has a `name`, a `weight` and its `services` | weights are 1 to 1,000 | |
+| `round_seconds` | how often instances report, and rates change | 1 to 600 | 10 |
+| `minimum_traces` | the traces that each operation should get in a round | 1 to 10,000 | 5 |
+| `reserve_percent` | the part of the budget that pays minimums before anything else | 0 to 100 | 20 |
+
+The file is read once. The exit code is 2 for a bad option or config, and 0 after SIGTERM.
+
+## How the budget is divided
+
+1. An operation's **demand** is the bytes that recording all of its requests would have taken, in the busiest of its last six rounds.
+2. Its **minimum** is `minimum_traces` traces, or its whole demand if that's less. Minimums are paid from the reserve. If they don't all fit, teams divide the reserve by weight.
+3. Teams divide the remainder by weight, and what one can't use goes to the others. So a team's **guaranteed share** is its part, by weight, of the budget outside the reserve.
+4. A team pays its operations' minimums first, and divides the rest among them by weight. An operation's weight is 1, plus 1 for each whole percent of its requests that failed in its worst recent round, up to 10.
+5. An operation's **rate** is its bytes over its demand, rounded down.
+
+The budget limits what's allotted for the estimated demand. If traffic jumps, more is recorded until the rates follow, three rounds later.
+
+## Protocol
+
+Time is cut into numbered rounds. **During round N, an instance reports its counts for round N − 1, and is told its rates for round N + 1.** It records nothing in a round for which it has no rates.
+
+A request is one datagram of lines, with single spaces between fields:
+
+    report ID SERVICE INSTANCE ROUND
+    REQUESTS ERRORS TRACE_BYTES OPERATION
+    …
+
+- `ID` is any unsigned 64-bit number, which the reply echoes. `ROUND` is the round that was counted.
+- `SERVICE` and `INSTANCE` are up to 64 ASCII characters, with no spaces. Each running instance of a service needs its own name.
+- `REQUESTS` is 0 to 10^9, and includes the `ERRORS`. `TRACE_BYTES` is a typical trace's size, from 1 to 10^9.
+- `OPERATION` is the rest of the line: up to 200 bytes of UTF-8, with no ASCII control characters, and no space at either end. A report can name it only once.
+
+| Reply | Means |
+|-|-|
+| `rates ID N LEFT_MS LENGTH_MS DEFAULT`, then lines of `RATE OPERATION` | It's round N. Use these rates from `LEFT_MS` from now, for `LENGTH_MS`. |
+| `clock ID N LEFT_MS LENGTH_MS` | It's round N, and the report wasn't about N − 1, so it wasn't counted. Report on round 0 to learn the time. |
+| `error ID unknown-service` | The service isn't in the config. |
+| `error ID bad-line NUMBER` | Nothing in the report was counted. The header is line 1. |
+
+A datagram that doesn't begin with `report ID` gets no reply.
+
+A reply is at most 1,200 bytes. `DEFAULT` is for the operations **of that report** which didn't fit, and is the lowest of their rates. To get their exact rates, send their lines again in a smaller report. An operation that the instance didn't report has rate 0.
+
+An instance should report at a random point in the first half of each round, list every operation even if its count is 0, and send again until it gets a reply. It can split its lines over any number of reports. Only its first line about an operation counts in each round, so repeats are always safe.
+
+## What's proved, and what's tested
+
+Proved, for every input:
+- A plan's bytes never add up to more than the budget, no operation's are more than its demand, and no rate spends more than its bytes at that demand.
+- The division leaves no bytes over while there's demand for them, and gives each team its guaranteed share if it can use it, whatever the others ask for. The share is rounded down to whole bytes for each unit of weight.
+- The division gives each operation its minimum if all minimums fit in the reserve, or if its own team's fit in that team's part of it.
+- An operation's demand is what its busiest remembered round had, or one trace if it has been idle.
+- A repeated line adds nothing to a round's counts. A report is accepted in only one round, and that round never comes back or gets a second plan.
+- The rate that's looked up for an instance is the plan's or 0, and the default is no higher than any rate that it stands for.
+- No datagram makes the code that answers it panic, and no reply is over 1,200 bytes.
+
+Only tested:
+- Carrying each round's counts into the history, and each team's needs through the division to the right operations. A generated test compares this with a log of what was sent, and checks the budget and the guaranteed shares again.
+- Reading reports, writing rates as text, the weight for errors, and the choice of what to leave out of a reply.
+- That shares beyond the guaranteed ones follow the weights, which is compared with dealing out bytes one at a time.
+- That a reply is at most three times the size of its request.
+- Keeping time, and that a restart gives out no bytes for a round that was already planned.
+- The largest sizes, in test/fleet.py. A team at its quotas (NOTES.md) takes about 55 MB, and 25 ms to plan.
+
+## The source
+
+| In src/ | Has |
+|-|-|
+| main, config, rounds | the socket, the config file and the time |
+| server, report, reply | the protocol |
+| sampler, team | the state, and the turn from one round to the next |
+| census, history | one round's counts, and the estimate from several |
+| shares, plan, grants | division by weight, the plan in bytes, and its rates |
