@@ -22,6 +22,16 @@ pub spec fn part_by_weight(bytes: Int, weight: Int, total_weight: Int) -> Int {
   if total_weight > 0 { bytes / total_weight * weight } else { 0 }
 }
 
+// The bytes that a team can count on, if it can use them.
+pub spec fn Budget.guaranteed_share(self, weight: Int, total_weight: Int) -> Int {
+  part_by_weight(@bytes - @reserve, weight, total_weight)
+}
+
+// The bytes that a team can count on for its minimums, which may draw on the reserve too.
+pub spec fn Budget.room_for_minimums(self, weight: Int, total_weight: Int) -> Int {
+  part_by_weight(@reserve, weight, total_weight) + @guaranteed_share(weight, total_weight)
+}
+
 fn TeamNeeds.total(self) -> Need {
   claim result.minimum == @minimum() and result.demand == @demand() and result.weight == @weight
 
@@ -39,16 +49,19 @@ fn split(budget: Budget, needs: [Need]) -> List<Supply> {
   claim result.sum() == min(budget.bytes, needs.sum(need => need.demand))
   claim every at, need in needs { result[at] <= need.demand }
   claim every at, need in needs {
-    guaranteed = part_by_weight(budget.bytes - budget.reserve, need.weight, total_weight)
-    result[at] >= min(need.demand, guaranteed)
+    result[at] >= min(need.demand, budget.guaranteed_share(need.weight, total_weight))
   }
 
   claim every at, need in needs {
-    result[at] >= min(need.minimum, part_by_weight(budget.reserve, need.weight, total_weight))
+    result[at] >= min(need.minimum, budget.room_for_minimums(need.weight, total_weight))
   }
 
   claim if needs.sum(need => need.minimum) <= budget.reserve {
     every at, need in needs { result[at] >= need.minimum }
+  }
+
+  claim if budget.reserve == budget.bytes and needs.sum(need => need.minimum) >= budget.bytes {
+    every at, need in needs { result[at] <= need.minimum }
   }
 
   minimums = needs.map(need => Want { bytes: need.minimum, weight: need.weight })
@@ -77,17 +90,24 @@ pub fn allot(budget: Budget, teams: [TeamNeeds]) -> List<List<Supply>> {
 
   // Whatever the other teams ask for, each gets its guaranteed share if it can use it.
   claim every t, team in teams {
-    guaranteed = part_by_weight(budget.bytes - budget.reserve, team.weight, total_weight)
-    result[t].sum() >= min(team.demand(), guaranteed)
+    result[t].sum() >= min(team.demand(), budget.guaranteed_share(team.weight, total_weight))
   }
 
   // An operation gets its minimum if all the minimums fit in the reserve, or if its own team's fit
-  // in that team's part of the reserve.
+  // in that team's part of the reserve and its guaranteed share together.
   claim every t, team in teams {
     if teams.sum(each => each.minimum()) <= budget.reserve
-        or team.minimum() <= part_by_weight(budget.reserve, team.weight, total_weight) {
+        or team.minimum() <= budget.room_for_minimums(team.weight, total_weight) {
       every at, need in team.operations { result[t][at] >= need.minimum }
     }
+  }
+
+  // However little there is, an operation goes short only if all of its team's bytes went on
+  // minimums, and those were all that the team could count on.
+  claim every t, team in teams {
+    (every at, need in team.operations { result[t][at] >= need.minimum })
+      or (result[t].sum() >= budget.room_for_minimums(team.weight, total_weight)
+        and every at, need in team.operations { result[t][at] <= need.minimum })
   }
 
   totals = teams.map(team => team.total())

@@ -38,6 +38,22 @@ test "an operation's weight counts only inside its team" {
   expect allot(budget, teams) == [[394, 106], [250, 250]]
 }
 
+test "minimums that overflow the reserve are paid from the team's guaranteed share" {
+  // Each team can count on 100 bytes of the reserve, and 400 of the rest.
+  rare_operations = each(10, 39, 49)
+  crowded = team(1, [need(9000, 10)] + List.filled(rare_operations, need(10)))
+  rows = allot(budget, [team(1, List.filled(500, need(9000))), crowded])
+  expect rows[1][1..].all(bytes => bytes == 10)
+  expect rows[1][0] == 500 - 10 * rare_operations
+}
+
+test "a team whose minimums overflow its share as well spends all that it has on them" {
+  crowded = team(1, [need(9000, 10)] + List.filled(98, need(10)))
+  rows = allot(budget, [team(1, List.filled(500, need(9000))), crowded])
+  expect rows[1][0] == 10
+  expect rows[1][1..].all(bytes => bytes == 5)
+}
+
 test "minimums are cut when even the whole budget can't pay them" {
   tiny = Budget { bytes: 12, reserve: 2 }
   expect allot(tiny, [team(1, [need(10), need(10), need(2)])]) == [[5, 5, 2]]
