@@ -1,5 +1,6 @@
 import ./config { TeamConfig }
 import ./grants { full_rate }
+import ./logbook { Entry, Key, Logbook }
 
 // A round has 10,000 bytes, of which 2,000 are the reserve.
 const two_teams = Config {
@@ -51,6 +52,16 @@ test "an operation that was never called gets nothing, and an idle one stays vis
   expect sampler.grants.by_operation.values().map(grant => grant.bytes) == [100]
 }
 
+test "an idle operation's trace has the average size of its last calls, rounded up" {
+  var sampler = Sampler(two_teams)
+  _ = sampler.send(1, "shop a", "9 0 900 idle")
+  _ = sampler.send(2, "shop a", "2 0 100 idle")
+  _ = sampler.send(2, "shop b", "1 0 200 idle")
+  for round in 3..=9 { _ = sampler.send(round, "shop a", "0 0 5000 idle") }
+
+  expect sampler.grants.by_operation.values().map(grant => grant.demand) == [134]
+}
+
 test "an operation that's left out for six rounds is forgotten" {
   (round, rate) = each((7, full_rate), (8, 0))
   var sampler = Sampler(two_teams)
@@ -80,45 +91,42 @@ type Pick = first | second
 
 data Line { service: Service, instance: Pick, operation: Pick, requests: u8, trace_bytes: u8 }
 
-// `copy_of` sends an earlier datagram again, which may be from any round.
-type Step = send(Line) | copy_of(u8) | next_round | skip_a_round
+// `copy_of` sends an earlier datagram again, which may be from any round. `stay_idle` goes on
+// sending the last few lines, with no requests.
+type Step = send(Line) | copy_of(u8) | next_round | skip(Rounds) | stay_idle(Rounds)
+type Rounds = Int where 1 <= it <= 7
 
-fn Line.size(self) -> Int { Int(@trace_bytes) + 1 }
-
-fn Line.key(self) -> Operation { Operation { service: @service.name, name: @operation.name } }
-
-fn Line.as_report(self, round: Round) -> Report {
-  header = "report 1 {@service.name} {@instance.name} {round - 1}"
-  report.parse("{header}\n{@requests} {@requests / 50} {@size()} {@operation.name}")
+fn Line.entry(self, round: Round) -> Entry {
+  Entry {
+    round,
+    key: Key { service: @service.name, name: @operation.name },
+    instance: @instance.name,
+    requests: @requests,
+    trace_bytes: Int(@trace_bytes) + 1,
+  }
 }
 
-// The model is a log of the first line from each instance about each operation, in each round.
-fn logged_bytes(log: [(Int, Line)], round: Int, operation: Operation) -> Int {
-  log
-    .filter(((at, line)) => at == round and line.key() == operation)
-    .sum(((_, line)) => Int(line.requests) * line.size())
+fn as_report(entry: Entry) -> Report {
+  header = "report 1 {entry.key.service} {entry.instance} {entry.round - 1}"
+  line = "{entry.requests} {entry.requests / 50} {entry.trace_bytes} {entry.key.name}"
+  report.parse("{header}\n{line}")
 }
 
-fn check_plan(sampler: Sampler, log: [(Int, Line)]) {
-  last = sampler.round - 1
+fn check_plan(sampler: Sampler, log: Logbook) {
+  estimates = log.estimates(sampler.round, two_teams.minimum_traces)
+  expect sampler.grants.by_operation.size == estimates.size
+
   var demands = [0, 0], allotted = [0, 0]
-  for service in Service.all {
-    team = if service is :search { 1 } else { 0 }
-    for pick in Pick.all {
-      operation = Operation { service: service.name, name: pick.name }
-      busiest = List.filled_by(6, age => logged_bytes(log, last - age, operation)).max() else never
-      is_reported = log.any(((at, line)) => at == last and line.key() == operation)
-      grant = sampler.grants.by_operation.get(operation) else {
-        expect not is_reported or busiest == 0
-        continue
-      }
+  for key, estimate in estimates {
+    grant = sampler.grants.by_operation[Operation { service: key.service, name: key.name }]
+    expect grant.demand == estimate.demand
 
-      // An idle operation has one trace, and none here is over 256 bytes.
-      expect is_reported and if busiest > 0 { grant.demand == busiest } else { grant.demand <= 256 }
-      expect 0 < grant.bytes <= grant.demand
-      demands[team] += grant.demand
-      allotted[team] += grant.bytes
-    }
+    // Six traces of 256 bytes always fit in the reserve.
+    expect 0 < estimate.minimum <= grant.bytes <= grant.demand
+
+    team = if key.service == "search" { 1 } else { 0 }
+    demands[team] += grant.demand
+    allotted[team] += grant.bytes
   }
 
   expect allotted.sum() == min(10_000, demands.sum())
@@ -126,24 +134,31 @@ fn check_plan(sampler: Sampler, log: [(Int, Line)]) {
 }
 
 test "every plan keeps the rules, whatever is sent or repeated" (steps: List<Step>) {
-  var sampler = Sampler(two_teams), log = List<(Int, Line)>(), sent = List<Report>()
+  var sampler = Sampler(two_teams), log = Logbook {}, sent = List<Entry>()
   sampler.advance(1)
   for step in steps + [:next_round] {
     match step {
       :send(line) => {
-        sent.push(line.as_report(sampler.round))
-        _ = sampler.submit(sent[sent.size - 1])
-        is_first = not log.any(((at, other)) => {
-          at == sampler.round and other.key() == line.key() and other.instance == line.instance
-        })
-
-        if is_first { log.push((sampler.round, line)) }
+        entry = line.entry(sampler.round)
+        _ = sampler.submit(as_report(entry))
+        log.add(entry)
+        sent.push(entry)
       }
       :copy_of(n) => if not sent.is_empty() {
-        _ = sampler.submit(sent[n % sent.size]) catch :wrong_round { continue }
+        _ = sampler.submit(as_report(sent[n % sent.size])) catch :wrong_round { continue }
       }
       :next_round => sampler.advance(sampler.round + 1)
-      :skip_a_round => sampler.advance(sampler.round + 2)
+      :skip(rounds) => sampler.advance(sampler.round + 1 + rounds)
+      :stay_idle(rounds) => for _ in 0..rounds {
+        for earlier in sent.last_items(3) {
+          entry = Entry { ..earlier, round: sampler.round, requests: 0, trace_bytes: 1 }
+          _ = sampler.submit(as_report(entry))
+          log.add(entry)
+        }
+
+        sampler.advance(sampler.round + 1)
+        check_plan(sampler, log)
+      }
     }
 
     check_plan(sampler, log)

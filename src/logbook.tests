@@ -1,0 +1,60 @@
+// A slow model of what the server should know, for the generated tests. It keeps every line that
+// was sent in time, and works the rules out from README.md and NOTES.md with none of the real code.
+
+pub data Key { service: Text, name: Text }
+
+// `round` is the one in which the line arrived.
+pub data Entry { round: Int, key: Key, instance: Text, requests: Int, trace_bytes: Int }
+
+pub data Estimate { demand: Int = 0, minimum: Int = 0 }
+
+pub data Logbook { entries: List<Entry> = [] }
+
+pub fn Logbook.has(self, round: Int, key: Key, instance: Str) -> Bool {
+  @entries.any(entry => entry.round == round and entry.instance == instance and entry.key == key)
+}
+
+// Only an instance's first line about an operation counts in each round.
+pub fn Logbook.add(edit self, take entry: Entry) {
+  if not @has(entry.round, entry.key, entry.instance) { @entries.push(entry) }
+}
+
+// The estimates behind the plan that's made as `round` begins.
+pub fn Logbook.estimates(self, round: Int, minimum_traces: Int) -> Map<Key, Estimate> {
+  var estimates = Map<Key, Estimate>()
+  for entry in @entries {
+    if entry.round != round - 1 or estimates.has(entry.key) { continue }
+    own_entries = @entries.filter(other => other.key == entry.key)
+    estimates[entry.key] = estimate(own_entries, round, minimum_traces)
+  }
+
+  estimates.filter((_, each) => each.demand > 0)
+}
+
+data Calls { round: Int, requests: Int, bytes: Int }
+
+fn Calls.cost(self, traces: Int) -> Int { min(@bytes, (traces * @bytes).ceil_div(@requests)) }
+
+// `entries` are all about one operation.
+fn estimate(entries: [Entry], now: Int, minimum_traces: Int) -> Estimate {
+  var called = List<Calls>(), last_reported = 0
+  for lines in entries.chunks_by(entry => entry.round) {
+    round = lines[0].round
+    if round >= now { break }
+    rounds_missed = round - last_reported - 1
+    if rounds_missed >= 6 { called.clear() }
+    last_reported = round
+
+    requests = lines.sum(line => line.requests)
+    bytes = lines.sum(line => line.requests * line.trace_bytes)
+    if requests > 0 { called.push(Calls { round, requests, bytes }) }
+  }
+
+  latest = called.last() else return Estimate {}
+  recent = called.filter(calls => calls.round >= now - 6)
+  most = recent.map(calls => calls.bytes).max()
+    else return Estimate { demand: latest.cost(1), minimum: latest.cost(1) }
+
+  busiest = recent.first_where(calls => calls.bytes == most) else never
+  Estimate { demand: most, minimum: busiest.cost(minimum_traces) }
+}
