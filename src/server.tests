@@ -1,4 +1,5 @@
-import ./config { TeamConfig }
+import ./config { Percent, TeamConfig }
+import ./logbook { Entry, Estimate, Key, Logbook }
 
 // The budget is so small that rates have all of their digits.
 const tiny = Config {
@@ -38,4 +39,184 @@ test "a damaged report is survived, and gets no large reply" (changes: List<(u8,
   }
 
   expect server.answer("report 0 s a 1", at_round(2)) == "rates 0 2 600000 600000 0\n"
+}
+
+// The rest of these tests run a fleet, which sees only the text of the replies.
+const billion = 1_000_000_000
+const team_services: List<List<Text>> = [["shop", "billing"], ["search"], ["mail"]]
+
+type Service = shop | billing | search | mail
+type Instance = a | b | c
+type Few = Int where 1 <= it <= 7
+
+// The budget is `digit` followed by `zeros`, so it runs from scarce to plentiful.
+data Setup { digit: Few, zeros: Few, weights: [Few; 3], reserve: Percent, minimum_traces: Few }
+
+// `counts` has requests and trace sizes, for the operations from number `first` on.
+data Batch { service: Service, instance: Instance, first: Few, counts: List<(u8, u8)> }
+  where counts.size <= 16
+
+// `copy_of` sends an earlier datagram again, which may be from any round. `carry_on` sends the last
+// few batches afresh in each of the next rounds.
+type Step = send(Batch) | copy_of(u8) | carry_on(rounds: Few, is_idle: Bool) | wait(Few)
+
+// `told` has the highest rate that any instance was given for each operation in this round.
+type Fleet {
+  config: Config,
+  server: Server,
+  round: Round = 1,
+  log: Logbook = Logbook {},
+  told: Map<Key, Int> = Map(),
+}
+
+fn Fleet.new(setup: Setup) -> Fleet {
+  config = Config {
+    bytes_per_second: setup.digit * 10.pow(setup.zeros),
+    round_seconds: 1,
+    minimum_traces: setup.minimum_traces,
+    reserve_percent: setup.reserve,
+    teams: List.filled_by(3, at => {
+      services = team_services[at].map(name => report.Name(name))
+      TeamConfig { name: "team-{at}", weight: setup.weights[at], services }
+    }),
+  }
+
+  Fleet { config, server: Server(config) }
+}
+
+// The names are so long that only five fit in a reply, and the others get the default rate.
+fn Batch.entries(self, round: Round, is_idle: Bool = false) -> List<Entry> {
+  List.filled_by(@counts.size, at => Entry {
+    round,
+    key: Key { service: @service.name, name: (@first + at).zero_pad(200) },
+    instance: @instance.name,
+    requests: if is_idle { 0 } else { @counts[at].0 },
+    trace_bytes: Int(@counts[at].1) + 1,
+  })
+}
+
+// Sends one instance's entries, and returns the rate for each, or none if it was only told the
+// time.
+fn ask(edit server: Server, now: Round, entries: [Entry]) -> List<Int>? {
+  first = entries.first() else return some([])
+  var datagram = "report 0 {first.key.service} {first.instance} {first.round - 1}"
+  for entry in entries {
+    datagram.add("\n{entry.requests} {entry.requests / 30} {entry.trace_bytes} {entry.key.name}")
+  }
+
+  lines = (server.answer(datagram, at_round(now)) else panic("no reply")).lines()
+  if lines[0].starts_with("clock 0 {now} ") { return none }
+  expect lines[0].starts_with("rates 0 {now} ")
+  entries.map(entry => {
+    field = match lines[1..].first_where(line => line.cut(' ').1 == entry.key.name) {
+      some(line) => line.cut(' ').0
+      none => lines[0].words().last() else never
+    }
+
+    ((field.to_float() else panic("not a rate")) * 1e9).round().to_int() else never
+  })
+}
+
+// Asks a copy of the server about one operation, so that it's listed and nothing is counted.
+fn Fleet.exact_rate(self, entry: Entry) -> Int {
+  var server = copy @server
+  (ask(edit server, @round, [Entry { ..entry, round: @round }]) else never)[0]
+}
+
+fn Fleet.send(edit self, entries: [Entry]) {
+  rates = ask(edit @server, @round, entries) else {
+    expect entries[0].round != @round
+    return
+  }
+
+  for at, entry in entries {
+    expect entry.round == @round
+    expect rates[at] == 0 or @log.has(@round - 1, entry.key, entry.instance)
+    @told[entry.key] = max(rates[at], @told.get(entry.key) else 0)
+    @log.add(entry)
+  }
+}
+
+// What an operation would record at its exact rate.
+data Spend { service: Text, estimate: Estimate, bytes: Int }
+
+fn Fleet.spend(self, key: Key, estimate: Estimate) -> Spend {
+  counted = @log.entries.filter(entry => entry.round == @round - 1 and entry.key == key)
+  rate = @exact_rate(counted[0])
+  expect counted[1..].all(entry => @exact_rate(entry) == rate)
+  expect (@told.get(key) else 0) <= rate
+
+  // No demand here reaches a billion bytes, so rounding the rate down lost less than one.
+  bytes = (rate * estimate.demand).ceil_div(billion)
+  expect bytes <= estimate.demand and rate == bytes * billion / estimate.demand
+  Spend { service: key.service, estimate, bytes }
+}
+
+fn check_shares(config: Config, spends: [Spend]) {
+  budget = config.bytes_per_second
+  expect spends.sum(each => each.bytes) == min(budget, spends.sum(each => each.estimate.demand))
+
+  reserve = budget * config.reserve_percent / 100
+  all_minimums_fit = spends.sum(each => each.estimate.minimum) <= reserve
+  total_weight = config.teams.sum(team => team.weight)
+  for at, team in config.teams {
+    own = spends.filter(each => team_services[at].has(each.service))
+    spent = own.sum(each => each.bytes)
+    guaranteed = (budget - reserve) / total_weight * team.weight
+    expect spent >= min(guaranteed, own.sum(each => each.estimate.demand))
+
+    if own.any(each => each.bytes < each.estimate.minimum) {
+      expect not all_minimums_fit
+      expect spent >= guaranteed + reserve / total_weight * team.weight
+      expect own.all(each => each.bytes <= each.estimate.minimum)
+    }
+  }
+}
+
+// Checks what was told in this round, and then lets some rounds pass.
+fn Fleet.wait(edit self, rounds: Few) {
+  estimates = @log.estimates(@round, @config.minimum_traces)
+  expect @told.all((key, rate) => rate == 0 or estimates.has(key))
+
+  recorded = estimates.map((key, estimate) => (@told.get(key) else 0) * estimate.demand).sum()
+  expect recorded <= @config.bytes_per_second * billion
+  check_shares(@config, estimates.map((key, estimate) => @spend(key, estimate)))
+
+  @round += rounds
+  @told.clear()
+}
+
+fn run_fleet(setup: Setup, steps: [Step]) {
+  var fleet = Fleet(setup), sent = List<(Batch, Round)>()
+  for step in steps + [:carry_on(1, false), :wait(1)] {
+    match step {
+      :send(batch) => {
+        fleet.send(batch.entries(fleet.round))
+        sent.push((batch, fleet.round))
+      }
+      :copy_of(n) => if not sent.is_empty() {
+        (batch, round) = sent[n % sent.size]
+        fleet.send(batch.entries(round))
+      }
+      :carry_on(rounds, is_idle) => for _ in 0..rounds {
+        fleet.wait(1)
+        for (batch, _) in sent.last_items(5) { fleet.send(batch.entries(fleet.round, is_idle)) }
+      }
+      :wait(rounds) => fleet.wait(rounds)
+    }
+  }
+}
+
+type Batches = List<Batch> where it.size <= 6
+type Steps = List<Step> where it.size <= 8
+
+test "what a fleet is told keeps the rules" (setup: Setup, opening: Batches, steps: Steps) {
+  run_fleet(setup, opening.map(batch => Step.send(batch)) + steps)
+}
+
+test "so it does for three crowded teams that go idle, at every size of budget" {
+  setup = Setup { digit: 3, zeros: each(1..=6), weights: [3, 1, 2], reserve: 20, minimum_traces: 2 }
+  counts = List.filled_by(12, n => (u8(1 + n * n), u8(200 - 9 * n)))
+  opening = Service.all.map(service => Step.send(Batch { service, instance: :a, first: 1, counts }))
+  run_fleet(setup, opening + [:copy_of(0), :carry_on(7, true), :copy_of(1)])
 }
