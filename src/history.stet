@@ -19,19 +19,34 @@ pub data Sample { round: Round, traffic: Traffic } where traffic.requests > 0
 pub type History {
   pub readonly recent: List<Sample>,
   pub readonly latest: Sample,
-  last_reported: Round,
+  pub readonly last_reported: Round,
 }
 
 fn is_recent(round: Round, now: Round) -> Bool { now - round < rounds_remembered }
 
 pub fn History.new(first: Sample) -> History {
+  claim result.recent == [first] and result.latest == first and result.last_reported == first.round
+
   History { recent: [first], latest: first, last_reported: first.round }
+}
+
+// True if this is `before` with one more round: the round's calls are added, those from six or more
+// rounds ago are dropped, and the others are kept.
+pub spec fn History.follows(self, before: History, round: Round, traffic: Traffic) -> Bool {
+  kept = before.recent.filter(sample => round - sample.round < 6)
+  @last_reported == round
+    and if traffic.requests > 0 {
+      @latest == Sample { round, traffic } and @recent == kept + [@latest]
+    } else {
+      @latest == before.latest and @recent == kept
+    }
 }
 
 // Call this once for each round in which the operation was reported, even with no requests.
 pub fn History.add(edit self, round: Round, traffic: Traffic) {
   claim every sample in @recent { round - sample.round < rounds_remembered }
   claim if traffic.requests > 0 { @recent.has(Sample { round, traffic }) }
+  claim @follows(old self, round, traffic)
 
   @last_reported = round
   @recent.retain(sample => is_recent(sample.round, round))
@@ -42,10 +57,14 @@ pub fn History.add(edit self, round: Round, traffic: Traffic) {
 }
 
 // True once no instance has mentioned the operation for a while.
-pub fn History.is_abandoned(self, now: Round) -> Bool { not is_recent(@last_reported, now) }
+pub fn History.is_abandoned(self, now: Round) -> Bool {
+  claim result == (now - @last_reported >= 6)
+
+  not is_recent(@last_reported, now)
+}
 
 // What it takes to record `traces` of the sample's requests, or all of them if there are fewer.
-fn Sample.cost(self, traces: MinimumTraces) -> Total {
+pub fn Sample.cost(self, traces: MinimumTraces) -> Total {
   claim 1 <= result <= @traffic.bytes
   claim if traces >= @traffic.requests {
     result == @traffic.bytes
@@ -70,6 +89,17 @@ pub fn History.need(self, minimum_traces: MinimumTraces) -> Need {
     result.demand == @latest.cost(1)
   } else {
     any sample in @recent { result.demand == sample.traffic.bytes }
+  }
+
+  // The minimum pays for `minimum_traces` of that same round's traces.
+  claim @recent.is_empty() or any sample in @recent {
+    result.demand == sample.traffic.bytes and result.minimum == sample.cost(minimum_traces)
+  }
+
+  // It's never nothing, and it's enough to record every request of a rare or idle operation.
+  claim result.minimum >= 1
+  claim if every sample in @recent { sample.traffic.requests <= minimum_traces } {
+    result.minimum == result.demand
   }
 
   busiest = @recent.max_by(sample => sample.traffic.bytes) else {
