@@ -19,6 +19,13 @@ pub data Operation { service: Text, name: Text }
 pub data Traffic { requests: Total = 0, errors: Total = 0, bytes: Total = 0 }
   where errors <= requests <= bytes
 
+// True if this is `before` with `count` added once.
+pub spec fn Traffic.is_sum_of(self, before: Traffic, count: Count) -> Bool {
+  @requests == before.requests + count.requests
+    and @errors == before.errors + count.errors
+    and @bytes == before.bytes + count.requests * count.trace_bytes
+}
+
 pub data Tally { traffic: Traffic = Traffic {}, instances: Set<Text> = Set() }
 
 pub type Census { pub readonly tallies: Map<Operation, Tally> = Map(), lines: Size = 0 }
@@ -27,7 +34,11 @@ pub type Census { pub readonly tallies: Map<Operation, Tally> = Map(), lines: Si
 
 pub type Outcome = counted | repeat | over_quota
 
-pub fn Census.new() -> Census { Census {} }
+pub fn Census.new() -> Census {
+  claim result.tallies.is_empty()
+
+  Census {}
+}
 
 pub fn Census.has(self, operation: Operation, instance: Str) -> Bool {
   @tallies.get(operation) is some(tally) and tally.instances.has(instance)
@@ -37,10 +48,36 @@ pub fn Census.traffic(self, operation: Operation) -> Traffic {
   @tallies.get(operation)?.traffic else Traffic {}
 }
 
-fn Census.has_room(self, operation: Operation, count: Count) -> Bool {
+pub fn Census.has_room(self, operation: Operation, count: Count) -> Bool {
+  // Only the quotas in NOTES.md keep a line out.
+  claim result
+    or @tallies.values().sum(tally => tally.instances.size) >= 250_000
+    or (@tallies.size >= 10_000 and not @tallies.has(operation))
+    or @traffic(operation).bytes + count.requests * count.trace_bytes > 100_000_000_000_000
+
   @lines < max_lines
     and (@tallies.size < max_operations or @tallies.has(operation))
     and count.requests * count.trace_bytes <= max_total - @traffic(operation).bytes
+}
+
+// True if both have the same traffic for the operation, from the same instances.
+pub spec fn Census.agrees_on(self, operation: Operation, other: Census) -> Bool {
+  identical(@tallies.get(operation), other.tallies.get(operation))
+}
+
+// True if the operation has just this one line more than it had `before`.
+pub spec fn Census.adds_line(
+  self,
+  before: Census,
+  operation: Operation,
+  instance: Str,
+  count: Count,
+) -> Bool {
+  @traffic(operation).is_sum_of(before.traffic(operation), count)
+    and @has(operation, instance)
+    and every other: Text {
+      other == instance or @has(operation, other) == before.has(operation, other)
+    }
 }
 
 pub fn Census.add(edit self, operation: Operation, instance: Str, count: Count) -> Outcome {
@@ -48,24 +85,22 @@ pub fn Census.add(edit self, operation: Operation, instance: Str, count: Count) 
   claim (result is :repeat) == (old self).has(operation, instance)
   claim if result is :over_quota { not (old self).has_room(operation, count) }
   claim if result is not :counted { identical(self, old self) }
-  claim if result is :counted {
-    before = (old self).traffic(operation)
-    after = @traffic(operation)
-    @has(operation, instance)
-      and after.requests == before.requests + count.requests
-      and after.errors == before.errors + count.errors
-      and after.bytes == before.bytes + count.requests * count.trace_bytes
-  }
+  claim if result is :counted { @adds_line(old self, operation, instance, count) }
 
-  // Nobody who was counted is forgotten, and no other operation's traffic changes.
+  // Nobody who was counted is forgotten, and no other operation changes.
   claim every other: Operation {
     every name: Text {
       if (old self).has(other, name) { @has(other, name) }
     }
   }
 
+  claim every other: Operation { other == operation or @agrees_on(other, old self) }
+
+  // A line that had no room still has none.
   claim every other: Operation {
-    other == operation or @traffic(other) == (old self).traffic(other)
+    every line: Count {
+      if @has_room(other, line) { (old self).has_room(other, line) }
+    }
   }
 
   if @has(operation, instance) { return :repeat }

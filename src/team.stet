@@ -18,6 +18,28 @@ pub type Team {
 
 pub fn Team.new(weight: Weight) -> Team { Team { weight } }
 
+// True if `after` is `before` with the report counted, and nothing else.
+pub spec fn is_counted(report: Report, before: Census, after: Census) -> Bool {
+  every operation: Operation { is_counted_for(operation, report, before, after) }
+}
+
+// An instance's first line about an operation is added once, unless it's over a quota.
+spec fn is_counted_for(
+  operation: Operation,
+  report: Report,
+  before: Census,
+  after: Census,
+) -> Bool {
+  if operation.service == report.service
+      and report.counts.get(operation.name) is some(count)
+      and not before.has(operation, report.instance) {
+    after.adds_line(before, operation, report.instance, count)
+      or (after.agrees_on(operation, before) and not after.has_room(operation, count))
+  } else {
+    after.agrees_on(operation, before)
+  }
+}
+
 // Adds a report to the open census, and returns how many of its lines were over a quota.
 pub fn Team.count(edit self, report: Report) -> Size {
   // An instance adds to an operation's traffic only if it hadn't been counted, and then it has
@@ -34,8 +56,19 @@ pub fn Team.count(edit self, report: Report) -> Size {
     }
   }
 
+  claim is_counted(report, old @open, @open)
+  claim identical(self, Team { ..old self, open: @open })
+
   var over_quota: Size = 0
   for name, count in report.counts {
+    invariant every operation: Operation {
+      if _rest.has(operation.name) {
+        @open.agrees_on(operation, old @open)
+      } else {
+        is_counted_for(operation, report, old @open, @open)
+      }
+    }
+
     operation = Operation { service: report.service, name }
     if @open.add(operation, report.instance, count) is :over_quota { over_quota += 1 }
   }
