@@ -19,6 +19,10 @@ pub spec fn Grant.is_honest(self) -> Bool {
 pub data Application { needs: TeamNeeds, operations: List<Operation> }
   where operations.size == needs.operations.size
 
+pub spec fn Application.has_no_repeats(self) -> Bool {
+  every at, operation in @operations { not @operations[..at].has(operation) }
+}
+
 // One round's plan. Every rate in a reply comes from here.
 pub type Grants { pub readonly budget: Budget, pub readonly by_operation: Map<Operation, Grant> }
   claim @by_operation.values().sum(grant => grant.bytes) <= @budget.bytes

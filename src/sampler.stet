@@ -19,6 +19,7 @@ pub type Sampler {
   pub readonly grants: Grants,
 }
   claim every _, position in @team_positions { position < @teams.size }
+  claim every team in @teams { team.last_closed == @round - 1 }
 
 pub type Refusal = unknown_service | wrong_round
 

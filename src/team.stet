@@ -1,5 +1,5 @@
 // What the server knows about one team's traffic.
-import ./census { Census, Operation }
+import ./census { Census, Operation, Traffic }
 import ./grants { Application }
 import ./history { History, MinimumTraces, Sample }
 import ./plan { Need, TeamNeeds }
@@ -8,15 +8,51 @@ import ./rounds { Round }
 import ./shares { Weight }
 
 // `open` has this round's reports so far. `closed` has the last round's, which the plan was made
-// from.
+// from. Only proofs have `past`, which is every census that has been closed, by its round.
 pub type Team {
-  weight: Weight,
+  pub readonly weight: Weight,
   pub readonly open: Census = Census(),
   pub readonly closed: Census = Census(),
-  histories: Map<Operation, History> = Map(),
+  pub readonly histories: Map<Operation, History> = Map(),
+  pub readonly past: ProofOnly<SpecMap<Round, Census>> = proof_only(SpecMap<Round, Census>()),
+  pub readonly last_closed: ProofOnly<Int> = proof_only(-1),
+}
+  // The histories have nothing that wasn't reported.
+  claim every operation, history in @histories {
+    @saw(operation, history.latest) and every sample in history.recent { @saw(operation, sample) }
+  }
+  // They miss nothing from an operation's last six rounds, and keep nothing older as recent.
+  claim every operation: Operation {
+    every sample: Sample {
+      if @saw(operation, sample) {
+        if @histories.get(operation) is some(history) {
+          history.recent.has(sample) == (history.last_reported - sample.round < 6)
+            and sample.round <= history.latest.round
+        } else {
+          not @is_recent(sample)
+        }
+      }
+    }
+  }
+  // They're up to date.
+  claim every operation, history in @histories {
+    history.latest.round <= history.last_reported <= @last_closed
+      and if @closed.tallies.has(operation) { history.last_reported == @last_closed }
+  }
+
+// True if the sample is what was counted for the operation in that round.
+pub spec fn Team.saw(self, operation: Operation, sample: Sample) -> Bool {
+  @past.get(sample.round) is some(census) and census.traffic(operation) == sample.traffic
 }
 
-pub fn Team.new(weight: Weight) -> Team { Team { weight } }
+spec fn Team.is_recent(self, sample: Sample) -> Bool { @last_closed - sample.round < 6 }
+
+pub fn Team.new(weight: Weight) -> Team {
+  claim result.weight == weight and result.open.tallies.is_empty()
+  claim every round: Round { not result.past.has(round) }
+
+  Team { weight }
+}
 
 // True if `after` is `before` with the report counted, and nothing else.
 pub spec fn is_counted(report: Report, before: Census, after: Census) -> Bool {
@@ -78,8 +114,32 @@ pub fn Team.count(edit self, report: Report) -> Size {
 
 // Ends the round in which the open census was taken.
 pub fn Team.close(edit self, round: Round) {
+  proved require round > @last_closed
+  claim identical(@closed, old @open) and @open.tallies.is_empty() and @weight == old @weight
+  claim identical(@past, (old @past).with_entry(round, old @open)) and @last_closed == round
+
+  // An operation is known from its first call, until it has gone unreported for six rounds.
+  claim every operation: Operation {
+    @histories.has(operation)
+      == if (old @histories).get(operation) is some(history) {
+        @closed.tallies.has(operation) or round - history.last_reported < 6
+      } else {
+        @closed.traffic(operation).requests > 0
+      }
+  }
+
   @closed = replace(edit @open, Census())
+  @past = proof_only(@past.with_entry(round, @closed))
+  @last_closed = proof_only(round)
   for operation, tally in @closed.tallies {
+    invariant every key: Operation {
+      if @closed.tallies.has(key) and not _rest.has(key) {
+        is_updated(@histories.get(key), (old @histories).get(key), round, @closed.traffic(key))
+      } else {
+        @histories.get(key) == (old @histories).get(key)
+      }
+    }
+
     if edit @histories.get(operation) is some(history) {
       history.add(round, tally.traffic)
     } else if tally.traffic.requests > 0 {
@@ -87,15 +147,97 @@ pub fn Team.close(edit self, round: Round) {
     }
   }
 
+  spec updated = @histories
   @histories.retain((_, history) => not history.is_abandoned(round))
+  prove every operation, history in @histories { updated.get(operation) == history }
+  prove every operation, history in @histories {
+    every sample in history.recent {
+      (sample.round == round and sample.traffic == @closed.traffic(operation))
+        or (sample.round < round and (old self).saw(operation, sample))
+    }
+  }
+}
+
+spec fn is_updated(after: History?, before: History?, round: Round, traffic: Traffic) -> Bool {
+  history = after else return before is none and traffic.requests == 0
+  if before is some(earlier) { return history.follows(earlier, round, traffic) }
+  history.recent == [history.latest]
+    and history.latest.traffic == traffic
+    and history.latest.round == round
+    and history.last_reported == round
+}
+
+// True if `need` is what the operation's reports call for, going by `sample`. That has to be the
+// busiest of the last six rounds, or if it was idle in all of those, the last one with a call.
+spec fn Team.is_estimate(
+  self,
+  operation: Operation,
+  sample: Sample,
+  need: Need,
+  minimum_traces: MinimumTraces,
+) -> Bool {
+  if not @saw(operation, sample) { return false }
+  if @is_recent(sample) {
+    need.demand == sample.traffic.bytes
+      and need.minimum == sample.cost(minimum_traces)
+      and every other: Sample {
+        if @saw(operation, other) and @is_recent(other) { other.traffic.bytes <= need.demand }
+      }
+  } else {
+    need.demand == sample.cost(1) and need.minimum == need.demand and every other: Sample {
+      if @saw(operation, other) { other.round <= sample.round }
+    }
+  }
+}
+
+// True if the application asks for just what was reported, for each known operation that was
+// reported in the last round.
+pub spec fn Team.asks_for(self, application: Application, minimum_traces: MinimumTraces) -> Bool {
+  application.needs.weight == @weight
+    and (every operation: Operation {
+      application.operations.has(operation)
+        == (@closed.tallies.has(operation) and @histories.has(operation))
+    })
+    and every at, operation in application.operations {
+      any sample: Sample {
+        @is_estimate(operation, sample, application.needs.operations[at], minimum_traces)
+      }
+    }
+}
+
+proof fn need_is_estimate(
+  team: Team,
+  operation: Operation,
+  history: History,
+  minimum_traces: MinimumTraces,
+) {
+  require team.histories.get(operation) == history and team.closed.tallies.has(operation)
+  claim any sample: Sample {
+    team.is_estimate(operation, sample, history.need(minimum_traces), minimum_traces)
+  }
 }
 
 // Lists the operations that could use some bytes. One that nobody reported in the last round has
 // nobody to be given its rate, and one with no history has never been called.
 pub fn Team.application(self, minimum_traces: MinimumTraces) -> Application {
+  claim @asks_for(result, minimum_traces)
+  claim result.has_no_repeats()
+
   var operations = List<Operation>(), needs = List<Need>()
   for operation, _ in @closed.tallies {
+    invariant operations.size == needs.size
+    invariant every key: Operation {
+      operations.has(key)
+        == (@closed.tallies.has(key) and @histories.has(key) and not _rest.has(key))
+    }
+
+    invariant every at, key in operations { not operations[..at].has(key) }
+    invariant every at, key in operations {
+      any sample: Sample { @is_estimate(key, sample, needs[at], minimum_traces) }
+    }
+
     history = @histories.get(operation) else continue
+    proof need_is_estimate(self, operation, history, minimum_traces)
     operations.push(operation)
     needs.push(history.need(minimum_traces))
   }
