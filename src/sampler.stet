@@ -20,6 +20,14 @@ pub type Sampler {
 }
   claim every _, position in @team_positions { position < @teams.size }
   claim every team in @teams { team.last_closed == @round - 1 }
+  // A team has only its own services' operations.
+  claim every at, team in @teams {
+    every operation: Operation {
+      if team.open.tallies.has(operation) or team.closed.tallies.has(operation) {
+        @team_positions.get(operation.service) == at
+      }
+    }
+  }
 
 pub type Refusal = unknown_service | wrong_round
 
