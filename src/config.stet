@@ -32,9 +32,20 @@ pub fn Config.budget(self) -> Budget {
   Budget { bytes, reserve: bytes * @reserve_percent / 100 }
 }
 
+// True if `positions` has just the config's services, each with the team that lists it.
+pub spec fn Config.has_positions(self, positions: Map<Text, Size>) -> Bool {
+  (every team in @teams {
+    every service in team.services { positions.has(service) }
+  })
+    and every service, at in positions {
+      @teams.get(at) is some(team) and any name in team.services { name == service }
+    }
+}
+
 // Gives each service's team, as a position in `teams`.
 pub fn Config.team_positions(self) -> Map<Text, Size> {
   claim every _, position in result { position < @teams.size }
+  claim @has_positions(result)
 
   var positions = Map<Text, Size>()
   for at, team in @teams {

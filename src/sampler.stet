@@ -9,9 +9,11 @@ import ./grants { Grants, Rate }
 import ./history { MinimumTraces }
 import ./report { Report }
 import ./rounds { Round }
-import ./team { Team }
+import ./team { Team, is_counted }
 
+// Only proofs have `config`, which it was started with.
 pub type Sampler {
+  pub readonly config: ProofOnly<Config>,
   minimum_traces: MinimumTraces,
   team_positions: Map<Text, Size>,
   teams: List<Team>,
@@ -19,6 +21,15 @@ pub type Sampler {
   pub readonly grants: Grants,
 }
   claim every _, position in @team_positions { position < @teams.size }
+  // The budget, the minimum and the teams are always the config's.
+  claim @grants.budget == @config.budget() and @minimum_traces == @config.minimum_traces
+  claim @config.has_positions(@team_positions)
+  claim @teams.size == @config.teams.size
+    and every at, team in @teams { team.weight == @config.teams[at].weight }
+  claim every method { identical(@config, old @config) }
+  // The plan was made from what every team reported, up to the round before this one.
+  claim @grants.applications.size == @teams.size
+    and every at, team in @teams { team.asks_for(@grants.applications[at], @minimum_traces) }
   claim every team in @teams { team.last_closed == @round - 1 }
   // A team has only its own services' operations.
   claim every at, team in @teams {
@@ -38,13 +49,16 @@ pub data Answer { rates: List<OperationRate>, lines_over_quota: Size }
 
 pub fn Sampler.new(config: Config) -> Sampler {
   claim result.grants.budget == config.budget()
+  claim identical(result.config, config)
 
+  teams = config.teams.map(team => Team(team.weight))
   Sampler {
+    config: proof_only(config),
     minimum_traces: config.minimum_traces,
     team_positions: config.team_positions(),
-    teams: config.teams.map(team => Team(team.weight)),
     round: 0,
-    grants: Grants(config.budget(), []),
+    grants: Grants(config.budget(), teams.map(team => team.application(config.minimum_traces))),
+    teams,
   }
 }
 
@@ -55,12 +69,18 @@ pub fn Sampler.advance(edit self, round: Round) {
   claim if round <= old @round { identical(self, old self) }
   claim @grants.budget == old @grants.budget
 
-  if round <= @round { return }
-  for edit team in @teams {
-    team.close(@round)
+  // What was counted in the old round goes into the past, and the new one starts from nothing.
+  claim if round > old @round {
+    every at, team in @teams { team.has_moved_on((old @teams)[at], old @round, round) }
+  }
 
-    // If whole rounds have passed in silence, the plan is made from the last of those.
-    if round - @round > 1 { team.close(round - 1) }
+  if round <= @round { return }
+  for at, edit team in @teams {
+    invariant @teams.size == old @teams.size
+    invariant every i in 0..at { @teams[i].has_moved_on((old @teams)[i], @round, round) }
+    invariant every i in at..@teams.size { identical(@teams[i], (old @teams)[i]) }
+
+    team.move_on(@round, round)
   }
 
   @round = round
@@ -73,6 +93,18 @@ fn rate_for(grants: Grants, team: Team, operation: Operation, instance: Str) -> 
   claim result == if team.closed.has(operation, instance) { grants.rate(operation) } else { 0 }
 
   if team.closed.has(operation, instance) { grants.rate(operation) } else { 0 }
+}
+
+// True if `rates` has the report's operations in order, each with its rate in the plan if the plan
+// counted this instance, and otherwise with 0.
+pub spec fn Sampler.answers(self, report: Report, rates: [OperationRate]) -> Bool {
+  position = @team_positions.get(report.service) else return false
+  rates.size == report.counts.size and every at, entry in rates {
+    operation = Operation { service: report.service, name: entry.name }
+    was_counted = @teams[position].closed.has(operation, report.instance)
+    entry.name == report.counts.key_at(at)
+      and entry.rate == if was_counted { @grants.rate(operation) } else { 0 }
+  }
 }
 
 pub fn Sampler.submit(edit self, report: Report) -> Answer fails Refusal {
@@ -90,13 +122,17 @@ pub fn Sampler.submit(edit self, report: Report) -> Answer fails Refusal {
     }
   }
 
-  // An instance is given an operation's rate in the plan, or nothing.
-  claim if succeeds {
-    every entry in result.rates {
-      operation = Operation { service: report.service, name: entry.name }
-      entry.rate == 0 or entry.rate == @grants.rate(operation)
+  // The report is counted once, for its own team, and the other teams are left alone.
+  claim every at, team in old @teams {
+    if succeeds and @team_positions.get(report.service) == at {
+      is_counted(report, team.open, @teams[at].open) and @teams[at].differs_only_in_open(team)
+    } else {
+      identical(@teams[at], team)
     }
   }
+
+  // Each of its operations is answered, with exactly the rate that this instance is due.
+  claim if succeeds { @answers(report, result.rates) }
 
   position = @team_positions.get(report.service) else fail :unknown_service
   if report.round != @round - 1 { fail :wrong_round }

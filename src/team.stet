@@ -76,6 +76,10 @@ spec fn is_counted_for(
   }
 }
 
+pub spec fn Team.differs_only_in_open(self, other: Team) -> Bool {
+  identical(self, Team { ..other, open: @open })
+}
+
 // Adds a report to the open census, and returns how many of its lines were over a quota.
 pub fn Team.count(edit self, report: Report) -> Size {
   // An instance adds to an operation's traffic only if it hadn't been counted, and then it has
@@ -93,7 +97,7 @@ pub fn Team.count(edit self, report: Report) -> Size {
   }
 
   claim is_counted(report, old @open, @open)
-  claim identical(self, Team { ..old self, open: @open })
+  claim @differs_only_in_open(old self)
 
   var over_quota: Size = 0
   for name, count in report.counts {
@@ -165,6 +169,34 @@ spec fn is_updated(after: History?, before: History?, round: Round, traffic: Tra
     and history.latest.traffic == traffic
     and history.latest.round == round
     and history.last_reported == round
+}
+
+// True if this is `before` after going from round `from` to round `to`, with no reports between.
+pub spec fn Team.has_moved_on(self, before: Team, from: Round, to: Round) -> Bool {
+  @open.tallies.is_empty()
+    and @weight == before.weight
+    and @last_closed == to - 1
+    and (if to == from + 1 { identical(@closed, before.open) } else { @closed.tallies.is_empty() })
+    and every operation: Operation {
+      every sample: Sample {
+        @saw(operation, sample)
+          == if sample.round == from {
+            sample.traffic == before.open.traffic(operation)
+          } else {
+            before.saw(operation, sample)
+          }
+      }
+    }
+}
+
+pub fn Team.move_on(edit self, from: Round, to: Round) {
+  proved require @last_closed < from < to
+  claim @has_moved_on(old self, from, to)
+
+  @close(from)
+
+  // If whole rounds have passed in silence, the plan is made from the last of those.
+  if to - from > 1 { @close(to - 1) }
 }
 
 // True if `need` is what the operation's reports call for, going by `sample`. That has to be the
