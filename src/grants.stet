@@ -80,10 +80,10 @@ pub type Grants {
         and every at, need in needs.operations { bytes[at] <= need.minimum })
   }
 
-spec fn Grants.total_weight(self) -> Int { @applications.sum(each => each.needs.weight) }
+pub spec fn Grants.total_weight(self) -> Int { @applications.sum(each => each.needs.weight) }
 
 // The bytes that each of a team's operations was given.
-spec fn Grants.bytes_for(self, application: Application) -> [Supply] {
+pub spec fn Grants.bytes_for(self, application: Application) -> [Supply] {
   application.operations.map(operation => @by_operation.get(operation)?.bytes else 0)
 }
 

@@ -17,6 +17,11 @@ pub type Team {
   pub readonly past: ProofOnly<SpecMap<Round, Census>> = proof_only(SpecMap<Round, Census>()),
   pub readonly last_closed: ProofOnly<Int> = proof_only(-1),
 }
+  claim if Round.of(@last_closed) is some(round) {
+    @past.get(round) is some(census) and identical(census, @closed)
+  } else {
+    @closed.tallies.is_empty()
+  }
   // The histories have nothing that wasn't reported.
   claim every operation, history in @histories {
     @saw(operation, history.latest) and every sample in history.recent { @saw(operation, sample) }
