@@ -19,10 +19,24 @@ pub fn unknown_service(id: u64) -> Text { "error {id} unknown-service\n" }
 
 // Writes a rate exactly, as a decimal from 0 to 1.
 fn rate_text(rate: Rate) -> Text {
+  claim never panics
+  claim terminates
+  claim match rate {
+    0 => result == "0"
+    1_000_000_000 => result == "1"
+    else => result.bytes + repeated_byte('0', 11 - result.size) == "0.".bytes + zero_padded(rate, 9)
+  }
+
   if rate == 0 { return "0" }
   if rate == full_rate { return "1" }
   var digits = rate.zero_pad(9)
-  while digits.ends_with("0") { _ = digits.pop() }
+  while digits.ends_with("0") {
+    invariant digits.size <= 9
+      and digits.bytes + repeated_byte('0', 9 - digits.size) == zero_padded(rate, 9)
+
+    _ = digits.pop()
+  }
+
   "0.{digits}"
 }
 
@@ -61,9 +75,21 @@ fn cheapest_omission(rising: [OperationRate], room: Size) -> (Int, Int) {
 // `lines` is the text of `listed`. `default` is for the others, and is none if there aren't any.
 data Listing { listed: List<OperationRate> = [], lines: Text = "", default: Rate? = none }
 
+// The listed rates are exact. The default is one of the rates, and no higher than any left out.
+spec fn Listing.covers(self, entries: [OperationRate]) -> Bool {
+  @lines == @listed.flat_map(entry => "{rate_text(entry.rate)} {entry.name}\n".bytes)
+    and (every entry in @listed { entries.has(entry) })
+    and (every entry in entries {
+      @listed.has(entry) or (@default is some(rate) and rate <= entry.rate)
+    })
+    and if @default is some(rate) {
+      any entry in entries { entry.rate == rate }
+    }
+}
+
 fn fit(entries: [OperationRate], room: Size) -> Listing {
   claim result.lines.size <= room
-  claim every entry in result.listed { entries.has(entry) }
+  claim result.covers(entries)
 
   // The default is safe: it's no higher than the rate of any operation that it stands for.
   claim every entry in entries {
@@ -93,6 +119,11 @@ fn fit(entries: [OperationRate], room: Size) -> Listing {
 // Tells an instance its rates for the round after this one.
 pub fn rates(id: u64, time: RoundTime, entries: [OperationRate]) -> Text {
   claim result.size <= max_size
+  claim any listing: Listing {
+    header = "rates {id} {time.round} {time.left_ms} {time.length_ms}"
+    listing.covers(entries)
+      and result == "{header} {rate_text(listing.default else 0)}\n{listing.lines}"
+  }
 
   header = "rates {id} {time_fields(time)}"
   listing = fit(entries, max_size - header.size - max_rate_size - 2)

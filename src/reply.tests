@@ -54,3 +54,17 @@ test "a reply fits, and gives no operation more than its rate" (id: u64, drawn: 
     expect given <= each.rate and (given == each.rate or not is_listed)
   }
 }
+
+test "the default is the lowest rate that was left out, and only a crowded reply has one" (
+  drawn: List<(u8, Rate)>,
+) {
+  var entries = List<OperationRate>()
+  for at, (padding, rate) in drawn { entries.push(entry("op{at}{"x".repeat(padding)}", rate)) }
+
+  reply = rates(7, noon, entries)
+  left_out = entries.filter(each => not reply.contains(" {each.name}\n"))
+  expect rate_in(reply, "unlisted") == (left_out.map(each => each.rate).min() else 0)
+
+  // The header takes at most 34 bytes, and a line 13 more than its name.
+  expect left_out.is_empty() or 34 + entries.sum(each => each.name.size + 13) > 1200
+}

@@ -95,6 +95,10 @@ fn rate_for(grants: Grants, team: Team, operation: Operation, instance: Str) -> 
   if team.closed.has(operation, instance) { grants.rate(operation) } else { 0 }
 }
 
+pub spec fn Sampler.accepts(self, report: Report) -> Bool {
+  @team_positions.has(report.service) and report.round == @round - 1
+}
+
 // True if `rates` has the report's operations in order, each with its rate in the plan if the plan
 // counted this instance, and otherwise with 0.
 pub spec fn Sampler.answers(self, report: Report, rates: [OperationRate]) -> Bool {
@@ -109,7 +113,7 @@ pub spec fn Sampler.answers(self, report: Report, rates: [OperationRate]) -> Boo
 
 pub fn Sampler.submit(edit self, report: Report) -> Answer fails Refusal {
   // A report is only accepted in one round, so a copy that comes later can't count again.
-  claim succeeds == (@team_positions.has(report.service) and report.round == @round - 1)
+  claim succeeds == @accepts(report)
   claim if fails { identical(self, old self) }
   claim @round == old @round and identical(@grants, old @grants)
 

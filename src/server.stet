@@ -3,7 +3,7 @@ import ./config { Config }
 import ./reply
 import ./report
 import ./rounds { Round, RoundTime }
-import ./sampler { Sampler }
+import ./sampler { OperationRate, Sampler }
 
 pub type Server { sampler: Sampler, last_warned: Round? = none }
 
@@ -13,6 +13,20 @@ pub fn Server.new(config: Config) -> Server { Server { sampler: Sampler(config) 
 pub fn Server.answer(edit self, datagram: [u8], time: RoundTime) -> Text? {
   claim never panics  // A panic here would end the whole server.
   claim if result is some(text) { text.size <= 1200 }
+
+  // A report from a known service about the last round is always answered with the rates it's due.
+  claim if report.parse(datagram) returns request {
+    @sampler.round == max(old @sampler.round, time.round)
+      and if @sampler.accepts(request) {
+        any rates: List<OperationRate> {
+          @sampler.answers(request, rates) and result == reply.rates(request.id, time, rates)
+        }
+      }
+  }
+
+  claim before Sampler.submit(_, submitted) {
+    last report.parse returned parsed and identical(parsed, submitted)
+  }
 
   request = report.parse(datagram) catch e {
     return match e {
