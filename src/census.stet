@@ -49,11 +49,11 @@ pub fn Census.traffic(self, operation: Operation) -> Traffic {
 }
 
 pub fn Census.has_room(self, operation: Operation, count: Count) -> Bool {
-  // Only the quotas in NOTES.md keep a line out.
+  // The quotas in NOTES.md keep a line out, and nothing else does.
   claim result
-    or @tallies.values().sum(tally => tally.instances.size) >= 250_000
-    or (@tallies.size >= 10_000 and not @tallies.has(operation))
-    or @traffic(operation).bytes + count.requests * count.trace_bytes > 100_000_000_000_000
+    == (@tallies.values().sum(tally => tally.instances.size) < 250_000
+      and (@tallies.size < 10_000 or @tallies.has(operation))
+      and @traffic(operation).bytes + count.requests * count.trace_bytes <= 100_000_000_000_000)
 
   @lines < max_lines
     and (@tallies.size < max_operations or @tallies.has(operation))

@@ -7,6 +7,22 @@ test "a report lists operations, whose names may have spaces" (has_last_newline:
   expect report.counts["POST /orders"] == Count { requests: 1200, errors: 3, trace_bytes: 4000 }
 }
 
+test "whatever an instance counted is read back exactly" (
+  id: u64,
+  round: u32,
+  counts: List<Count>,
+) {
+  var datagram = "report {id} shop web-1 {round}"
+  for at, count in counts {
+    datagram.add("\n{count.requests} {count.errors} {count.trace_bytes} {at} GET /é")
+  }
+
+  report = parse(datagram)
+  expect report.id == id and report.round == round
+  expect report.counts.keys() == List.filled_by(counts.size, at => "{at} GET /é")
+  expect report.counts.values() == counts
+}
+
 test "the largest values are accepted" {
   name = "n".repeat(64)
   line = "1000000000 1000000000 1000000000 {"o".repeat(200)}"
