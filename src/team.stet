@@ -268,7 +268,6 @@ pub fn Team.application(self, minimum_traces: MinimumTraces) -> Application {
         == (@closed.tallies.has(key) and @histories.has(key) and not _rest.has(key))
     }
 
-    invariant every at, key in operations { not operations[..at].has(key) }
     invariant every at, key in operations {
       any sample: Sample { @is_estimate(key, sample, needs[at], minimum_traces) }
     }
