@@ -51,6 +51,11 @@ pub fn Sampler.new(config: Config) -> Sampler {
   claim result.grants.budget == config.budget()
   claim identical(result.config, config)
 
+  // It starts out knowing of no traffic.
+  claim every team in result.teams {
+    team.open.tallies.is_empty() and every round: Round { not team.past.has(round) }
+  }
+
   teams = config.teams.map(team => Team(team.weight))
   Sampler {
     config: proof_only(config),
@@ -132,6 +137,14 @@ pub fn Sampler.submit(edit self, report: Report) -> Answer fails Refusal {
       is_counted(report, team.open, @teams[at].open) and @teams[at].differs_only_in_open(team)
     } else {
       identical(@teams[at], team)
+    }
+  }
+
+  // An instance is given an operation's rate in the plan, or nothing.
+  claim if succeeds {
+    every entry in result.rates {
+      operation = Operation { service: report.service, name: entry.name }
+      entry.rate == 0 or entry.rate == @grants.rate(operation)
     }
   }
 

@@ -17,6 +17,7 @@ pub type Team {
   pub readonly past: ProofOnly<SpecMap<Round, Census>> = proof_only(SpecMap<Round, Census>()),
   pub readonly last_closed: ProofOnly<Int> = proof_only(-1),
 }
+  // `closed` is the latest census in the past.
   claim if Round.of(@last_closed) is some(round) {
     @past.get(round) is some(census) and identical(census, @closed)
   } else {
@@ -167,6 +168,7 @@ pub fn Team.close(edit self, round: Round) {
   }
 }
 
+// True if `after` is an operation's history once it has been reported with `traffic` in `round`.
 spec fn is_updated(after: History?, before: History?, round: Round, traffic: Traffic) -> Bool {
   history = after else return before is none and traffic.requests == 0
   if before is some(earlier) { return history.follows(earlier, round, traffic) }
