@@ -45,7 +45,7 @@ The file is read once. The exit code is 2 for a bad option or config, and 0 afte
 1. An operation's **demand** is the bytes that recording all of its requests would have taken, in the busiest of its last six rounds.
 2. Its **minimum** is `minimum_traces` traces, or its whole demand if that's less. Minimums are paid from the reserve. If they don't all fit, teams divide the reserve by weight.
 3. Teams divide the remainder by weight, and what one can't use goes to the others. So a team's **guaranteed share** is its part, by weight, of the budget outside the reserve.
-4. A team pays its operations' minimums first, and divides the rest among them by weight. An operation's weight is 1, plus 1 for each whole percent of its requests that failed in its worst recent round, up to 10.
+4. A team pays its operations' minimums first, out of all that it gets, and divides the rest among them by weight. An operation's weight is 1, plus 1 for each whole percent of its requests that failed in its worst recent round, up to 10.
 5. An operation's **rate** is its bytes over its demand, rounded down.
 
 The budget limits what's allotted for the estimated demand. If traffic jumps, more is recorded until the rates follow, three rounds later.
@@ -80,19 +80,20 @@ An instance should report at a random point in the first half of each round, lis
 
 ## What's proved, and what's tested
 
-Proved, for every input:
-- A plan's bytes never add up to more than the budget, no operation's are more than its demand, and no rate spends more than its bytes at that demand.
-- The division leaves no bytes over while there's demand for them, and gives each team its guaranteed share if it can use it, whatever the others ask for. The share is rounded down to whole bytes for each unit of weight.
-- The division gives each operation its minimum if all minimums fit in the reserve, or if its own team's fit in that team's part of it.
-- An operation's demand is what its busiest remembered round had, or one trace if it has been idle.
-- A repeated line adds nothing to a round's counts. A report is accepted in only one round, and that round never comes back or gets a second plan.
-- The rate that's looked up for an instance is the plan's or 0, and the default is no higher than any rate that it stands for.
-- No datagram makes the code that answers it panic, and no reply is over 1,200 bytes.
+The proofs run from a report that has been read to the text of its reply. They hold for every config, and after any series of reports and rounds:
+- **Counting.** An instance's first line about an operation in a round counts exactly once, for the team that lists its service, unless it's over a quota. A repeated line adds nothing. A report is accepted in only one round, and that round never comes back or gets a second plan.
+- **Demand.** A plan has just the operations that were reported in the last round, and that the server remembers being called. Each one's demand is what was counted in the busiest of the last six rounds, and its minimum is `minimum_traces` of that round's traces, or all of them if there were fewer. If it was idle in all six, both are one trace, of the average size in its last round with a call.
+- **The budget.** A plan's bytes never add up to more than the budget, and none are left over while there's demand for them. No operation's are more than its demand, and its rate is the highest that fits in them at that demand.
+- **Guaranteed shares.** Each team gets its own if it can use it, whatever the others ask for. A team's share, like its part of the reserve, is rounded down to whole bytes for each unit of weight.
+- **Minimums.** An operation is allotted its minimum if all minimums fit in the reserve, or if its own team's fit in that team's part of the reserve and guaranteed share together. If one is cut, its team got at least that much, and none of the team's operations got more than a minimum. While its team's minimums fit, an operation with at most `minimum_traces` requests in each recent round has rate 1 in the plan.
+- **Replies.** A known service's report about the last round is always answered with rates. A listed rate is exactly the plan's if that instance was counted for the operation in the round before, and otherwise 0. The default is no higher than any rate that it stands for. It may be lower, so an operation that's left out of a reply can record less than its minimum unless its line is sent again.
+- **Bad input.** No datagram makes the code that answers it panic, and no reply is over 1,200 bytes.
 
 Only tested:
-- Carrying each round's counts into the history, and each team's needs through the division to the right operations. A generated test compares this with a log of what was sent, and checks the budget and the guaranteed shares again.
-- Reading reports, writing rates as text, the weight for errors, and the choice of what to leave out of a reply.
-- That shares beyond the guaranteed ones follow the weights, which is compared with dealing out bytes one at a time.
+- That an instance which reads the replies gets what was meant. Generated fleets, in generated configs, add up what they're told, default rates included, and set it against the budget. They check the shares and minimums too, all from a log of what they sent.
+- Reading reports and the config, and the choice of what to leave out of a reply.
+- The weight for errors, and that shares beyond the guaranteed ones follow the weights. The division is compared with dealing out bytes one at a time.
+- That an idle operation is forgotten after exactly six unreported rounds.
 - That a reply is at most three times the size of its request.
 - Keeping time, and that a restart gives out no bytes for a round that was already planned.
 - The largest sizes, in test/fleet.py. A team at its quotas (NOTES.md) takes about 55 MB, and 25 ms to plan.
