@@ -42,6 +42,13 @@ test "when something has to be lost, rare operations stay visible" {
   expect busy.all(each => 1000 <= rate_in(reply, each.name) <= each.rate)
 }
 
+test "one operation with rate 0 doesn't stop the busy ones from recording" {
+  busy = many(100, "busy", 990_000)
+  reply = rates(7, noon, [entry("never called", 0)] + busy + many(100, "rare", full_rate))
+  expect busy.all(each => rate_in(reply, each.name) == each.rate)
+  expect rate_in(reply, "never called") == 0
+}
+
 test "a reply fits, and gives no operation more than its rate" (id: u64, drawn: List<(u8, Rate)>) {
   var entries = List<OperationRate>()
   for at, (padding, rate) in drawn { entries.push(entry("op{at}{"x".repeat(padding)}", rate)) }
