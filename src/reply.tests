@@ -75,3 +75,37 @@ test "the default is the lowest rate that was left out, and only a crowded reply
   // The header takes at most 34 bytes, and a line 13 more than its name.
   expect left_out.is_empty() or 34 + entries.sum(each => each.name.size + 13) > 1200
 }
+
+// Writes a safe reply with this default, and returns how many operations it shortchanges, or none
+// if there's no such reply. It has to list each lower rate, and then lists the highest that fit.
+fn shortchanged_by(default: Rate, entries: [OperationRate]) -> Int? {
+  // The header takes at most 34 bytes.
+  var room = 1200 - 34 - entries.sum(each => if each.rate < default { line_size(each) } else { 0 })
+  if room < 0 { return none }
+  higher = entries.filter(each => each.rate > default).sorted_by(each => each.rate).reversed()
+  for listed, each in higher {
+    room -= line_size(each)
+    if room < 0 { return higher.size - listed }
+  }
+
+  0
+}
+
+fn line_size(each: OperationRate) -> Int { "{rate_text(each.rate)} {each.name}\n".size }
+
+type Groups = List<(u8, Rate)> where it.size <= 4
+
+test "a reply silences no more operations than another safe one would shortchange" (
+  unused: u8,
+  rare: u8,
+  busy: Groups,
+) {
+  var entries = many(unused % 80, "unused", 0) + many(rare, "rare", full_rate)
+  for at, (count, rate) in busy { entries.append(many(count % 80, "busy {at}", rate)) }
+
+  reply = rates(7, noon, entries)
+  silenced = entries.count(each => each.rate > 0 and rate_in(reply, each.name) == 0)
+  for default in Set.of(entries.map(each => each.rate)) {
+    if shortchanged_by(default, entries) is some(count) { expect silenced <= count }
+  }
+}
