@@ -53,16 +53,23 @@ fn running_totals(numbers: [Size]) -> List<i128> {
 }
 
 // Chooses a range of `rising`, which is sorted by rate, to leave out so that the rest fits. All of
-// that range will get its lowest rate, so this picks the one that loses the least.
+// that range will get its lowest rate, so this picks the one that loses the least. An operation
+// that's cut to 0 loses everything, however low its rate was, so that counts as a full rate.
 fn cheapest_omission(rising: [OperationRate], room: Size) -> (Int, Int) {
   sizes = running_totals(rising.map(entry => Size(rate_line(entry).size)))
   sums = running_totals(rising.map(entry => Size(entry.rate)))
+  zeros = rising.count(entry => entry.rate == 0)
   var best = (0, rising.size), least_loss = i128.max_value(), end = 0
   for start, lowest in rising {
     if sizes[start] > room { break }
     end = max(end, start)
     while sizes[start] + sizes[rising.size] - sizes[end] > room { end += 1 }
-    loss = sums[end] - sums[start] - i128(end - start) * lowest.rate
+    loss = if lowest.rate == 0 {
+      i128(max(end - zeros, 0)) * full_rate
+    } else {
+      sums[end] - sums[start] - i128(end - start) * lowest.rate
+    }
+
     if loss < least_loss {
       best = (start, end)
       least_loss = loss
