@@ -17,6 +17,12 @@ test "minimums come first, and teams divide the remainder by weight" {
   expect allot(budget, teams) == [[10 + 735], [10 + 245]]
 }
 
+test "equal weights get equal shares, however large they are" {
+  weight = each(1, 1000)
+  teams = [team(weight, [need(9000)]), team(weight, [need(9000)])]
+  expect allot(budget, teams) == [[500], [500]]
+}
+
 test "a quiet team's allowance goes to the others" {
   teams = [team(8, [need(100)]), team(1, [need(9000)]), team(1, [need(9000)])]
   expect allot(budget, teams) == [[100], [450], [450]]
