@@ -19,7 +19,7 @@ pub spec fn TeamNeeds.minimum(self) -> Int { @operations.sum(need => need.minimu
 
 // A team's part of `bytes` by weight alone, which doesn't depend on what anyone reports.
 pub spec fn part_by_weight(bytes: Int, weight: Int, total_weight: Int) -> Int {
-  if total_weight > 0 { bytes / total_weight * weight } else { 0 }
+  if total_weight > 0 { bytes * weight / total_weight } else { 0 }
 }
 
 // The bytes that a team can count on, if it can use them.

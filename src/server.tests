@@ -1,5 +1,6 @@
 import ./config { Percent, TeamConfig }
 import ./logbook { Entry, Estimate, Key, Logbook }
+import ./shares { Weight }
 
 // The budget is so small that rates have all of their digits.
 const tiny = Config {
@@ -50,7 +51,7 @@ type Instance = a | b | c
 type Few = Int where 1 <= it <= 7
 
 // The budget is `digit` followed by `zeros`, so it runs from scarce to plentiful.
-data Setup { digit: Few, zeros: Few, weights: [Few; 3], reserve: Percent, minimum_traces: Few }
+data Setup { digit: Few, zeros: Few, weights: [Weight; 3], reserve: Percent, minimum_traces: Few }
 
 // `counts` has requests and trace sizes, for the operations from number `first` on.
 data Batch { service: Service, instance: Instance, first: Few, counts: List<(u8, u8)> }
@@ -162,12 +163,12 @@ fn check_shares(config: Config, spends: [Spend]) {
   for at, team in config.teams {
     own = spends.filter(each => team_services[at].has(each.service))
     spent = own.sum(each => each.bytes)
-    guaranteed = (budget - reserve) / total_weight * team.weight
+    guaranteed = (budget - reserve) * team.weight / total_weight
     expect spent >= min(guaranteed, own.sum(each => each.estimate.demand))
 
     if own.any(each => each.bytes < each.estimate.minimum) {
       expect not all_minimums_fit
-      expect spent >= guaranteed + reserve / total_weight * team.weight
+      expect spent >= guaranteed + reserve * team.weight / total_weight
       expect own.all(each => each.bytes <= each.estimate.minimum)
     }
   }
