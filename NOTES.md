@@ -21,6 +21,6 @@
 - An idle operation's one trace has the average size of the last round in which it was called.
 - In each round, a team can report 10,000 operations and 250,000 lines, and an operation can have 10^14 bytes. A later line isn't counted, so it earns no rate. The server logs that at most once a round.
 - A crowded reply leaves out the operations that lose the least rate by getting the default. One that's cut to 0 counts as losing a rate of 1.
-- Bytes that don't divide evenly go to the team that's first in the config, or the operation that was reported first.
+- A share is rounded down to a whole byte. Spare bytes that don't divide evenly go to the team that's first in the config, or the operation that was reported first, up to one for each unit of its weight.
 - A round's number is the Unix time over the round's length. The server reads the date only at its start, so setting its clock changes nothing until it restarts.
 - Run one server for a budget. If you change `round_seconds` or set the clock, leave it stopped for two of the old rounds, or its new rates may overlap the old ones.

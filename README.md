@@ -84,7 +84,7 @@ The proofs run from a report that has been read to the text of its reply. They h
 - **Counting.** An instance's first line about an operation in a round counts exactly once, for the team that lists its service, unless it's over a quota. A repeated line adds nothing. A report is accepted in only one round, and that round never comes back or gets a second plan.
 - **Demand.** A plan has just the operations that were reported in the last round, and that the server remembers being called. Each one's demand is what was counted in the busiest of the last six rounds, and its minimum is `minimum_traces` of that round's traces, or all of them if there were fewer. If it was idle in all six, both are one trace, of the average size in its last round with a call.
 - **The budget.** A plan's bytes never add up to more than the budget, and none are left over while there's demand for them. No operation's are more than its demand, and its rate is the highest that fits in them at that demand.
-- **Guaranteed shares.** Each team gets its own if it can use it, whatever the others ask for. A team's share, like its part of the reserve, is rounded down to whole bytes for each unit of weight.
+- **Guaranteed shares.** Each team gets its own if it can use it, whatever the others ask for.
 - **Minimums.** An operation is allotted its minimum if all minimums fit in the reserve, or if its own team's fit in that team's part of the reserve and guaranteed share together. If one is cut, its team got at least that much, and none of the team's operations got more than a minimum. While its team's minimums fit, an operation with at most `minimum_traces` requests in each recent round has rate 1 in the plan.
 - **Replies.** A known service's report about the last round is always answered with rates. A listed rate is exactly the plan's if that instance was counted for the operation in the round before, and otherwise 0. The default is no higher than any rate that it stands for. It may be lower, so an operation that's left out of a reply can record less than its minimum unless its line is sent again.
 - **Bad input.** No datagram makes the code that answers it panic, and no reply is over 1,200 bytes.

@@ -1,6 +1,6 @@
 // Divides one round's budget among the teams, and each team's part among its operations.
 import ./census { max_operations, max_total }
-import ./shares { Bytes, Supply, Want, Weight }
+import ./shares { Bytes, Supply, Want, Weight, part_by_weight }
 
 // Minimums come before weights, but only up to `reserve`. Otherwise a team could take the whole
 // budget by having enough operations.
@@ -16,11 +16,6 @@ pub data TeamNeeds { weight: Weight, operations: List<Need> }
 pub spec fn TeamNeeds.demand(self) -> Int { @operations.sum(need => need.demand) }
 
 pub spec fn TeamNeeds.minimum(self) -> Int { @operations.sum(need => need.minimum) }
-
-// A team's part of `bytes` by weight alone, which doesn't depend on what anyone reports.
-pub spec fn part_by_weight(bytes: Int, weight: Int, total_weight: Int) -> Int {
-  if total_weight > 0 { bytes * weight / total_weight } else { 0 }
-}
 
 // The bytes that a team can count on, if it can use them.
 pub spec fn Budget.guaranteed_share(self, weight: Int, total_weight: Int) -> Int {

@@ -1,7 +1,8 @@
 // Divides bytes by weight, and passes along whatever someone can't use.
 //
-// Think of filling glasses to one level, where a weight is a glass's width and a want is its
-// volume. Small glasses fill up, and the level rises in the others until the bytes run out.
+// For the passing along, think of filling glasses to one level, where a weight is a glass's width
+// and a want is its volume. Small glasses fill up, and the level rises in the others until the
+// bytes run out.
 
 // The most that can be divided. Multiplied by any weight, it still fits in an Int.
 pub const max_supply = 1_000_000_000_000_000
@@ -12,8 +13,50 @@ pub type Weight = Int where 1 <= it <= 1000
 
 pub data Want { bytes: Bytes, weight: Weight }
 
+// One part of `bytes` by weight alone, which doesn't depend on what anyone wants.
+pub spec fn part_by_weight(bytes: Int, weight: Int, total_weight: Int) -> Int {
+  if total_weight > 0 { bytes * weight / total_weight } else { 0 }
+}
+
+// Returns a share for each want.
+pub fn divide(supply: Supply, wants: [Want]) -> List<Supply> {
+  spec total_weight = wants.sum(want => want.weight)
+  claim result.size == wants.size
+  claim result.sum() == min(supply, wants.sum(want => want.bytes))
+  claim every at, want in wants { result[at] <= want.bytes }
+
+  // Whatever the others want, each gets its own part by weight, if it can use that much.
+  claim every at, want in wants {
+    result[at] >= min(want.bytes, part_by_weight(supply, want.weight, total_weight))
+  }
+
+  own = own_parts(supply, wants)
+  unmet = List.filled_by(wants.size, at => Want { ..wants[at], bytes: wants[at].bytes - own[at] })
+  passed = pass_along(supply - own.sum(), unmet)
+  List.filled_by(wants.size, at => Supply(own[at] + passed[at]))
+}
+
+// Returns as much of its own part by weight as each want can use.
+fn own_parts(supply: Supply, wants: [Want]) -> List<Supply> {
+  claim result.size == wants.size and result.sum() <= supply
+  claim every at, want in wants {
+    part = part_by_weight(supply, want.weight, wants.sum(each => each.weight))
+    result[at] == min(want.bytes, part)
+  }
+
+  total_weight: Int = wants.sum(want => want.weight)
+  proof parts_fit(supply, wants, total_weight)
+  wants.map(want => Supply(min(want.bytes, supply * want.weight / total_weight)))
+}
+
+proof fn parts_fit(supply: Int, wants: [Want], total_weight: Int) {
+  require supply >= 0
+  claim wants.sum(want => part_by_weight(supply, want.weight, total_weight)) * total_weight
+    <= supply * wants.sum(want => want.weight)
+}
+
 // What `want` gets if each unit of weight is worth `level` bytes.
-pub spec fn fill(want: Want, level: Int) -> Int { min(want.bytes, level * want.weight) }
+spec fn fill(want: Want, level: Int) -> Int { min(want.bytes, level * want.weight) }
 
 fn Want.at_level(self, level: Int) -> Bytes {
   require 0 <= level <= max_supply + 1
@@ -51,19 +94,12 @@ fn highest_level(supply: Supply, wants: [Want]) -> (Supply, Supply) {
   (low, left_at_low)
 }
 
-// Returns a share for each want.
-pub fn divide(supply: Supply, wants: [Want]) -> List<Supply> {
+fn pass_along(supply: Supply, wants: [Want]) -> List<Supply> {
   claim result.size == wants.size
   claim result.sum() == min(supply, wants.sum(want => want.bytes))
   claim every at, want in wants { result[at] <= want.bytes }
 
-  // Whatever the others want, each gets its own part by weight, if it can use that much.
-  claim every at, want in wants {
-    result[at] >= fill(want, supply / wants.sum(each => each.weight))
-  }
-
   (level, spare) = highest_level(supply, wants)
-  proof level_is_high_enough(supply, wants, level)
 
   // The next level can't be reached by all, so the last few bytes go to those who come first.
   var shares = List<Supply>(), left = spare
@@ -85,16 +121,4 @@ pub fn divide(supply: Supply, wants: [Want]) -> List<Supply> {
   }
 
   shares
-}
-
-proof fn at_most_by_weight(wants: [Want], level: Int) {
-  claim wants.sum(want => fill(want, level)) <= level * wants.sum(want => want.weight)
-}
-
-proof fn level_is_high_enough(supply: Int, wants: [Want], level: Int) {
-  require supply >= 0 and level >= 0
-  require level == supply or wants.sum(want => fill(want, level + 1)) > supply
-  claim if wants.size > 0 { level >= supply / wants.sum(want => want.weight) }
-
-  at_most_by_weight(wants, level + 1)
 }

@@ -18,9 +18,18 @@ test "the largest amounts don't overflow" {
   expect divide(max_supply, [greedy, greedy]) == [half, half]
 }
 
-// Deals one byte at a time. At each turn around the table, a want gets as many as its weight.
+// Deals one byte at a time, first until each want has its own part. Then at each turn around the
+// table, a want gets as many as its weight.
 fn deal(supply: Int, wants: [Want]) -> List<Int> {
   var hands = List.filled(wants.size, 0), left = supply
+  total_weight = wants.sum(player => player.weight)
+  for at, player in wants {
+    while hands[at] < player.bytes and (hands[at] + 1) * total_weight <= supply * player.weight {
+      hands[at] += 1
+      left -= 1
+    }
+  }
+
   for _ in 0..supply {
     for at, player in wants {
       for _ in 0..player.weight {
