@@ -60,6 +60,14 @@ test "a team whose minimums overflow its share as well spends all that it has on
   expect rows[1][1..].all(bytes => bytes == 5)
 }
 
+test "unused allowance pays one team's minimums before another team borrows it" {
+  // The first two teams are guaranteed 80 bytes each, and the third has no use for its 640.
+  teams = [team(1, List.filled(75, need(10))), team(1, [need(9000)]), team(8, [])]
+  rows = allot(budget, teams)
+  expect rows[0].all(bytes => bytes == 10)
+  expect rows[1] == [250]
+}
+
 test "minimums are cut when even the whole budget can't pay them" {
   tiny = Budget { bytes: 12, reserve: 2 }
   expect allot(tiny, [team(1, [need(10), need(10), need(2)])]) == [[5, 5, 2]]
