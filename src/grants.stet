@@ -79,6 +79,15 @@ pub type Grants {
         and bytes.sum() >= room
         and every at, need in needs.operations { bytes[at] <= need.minimum })
   }
+  // No minimum is cut while a team borrows bytes for anything but minimums.
+  claim every application in @applications {
+    bytes = @bytes_for(application)
+    (every at, need in application.needs.operations { bytes[at] >= need.minimum })
+      or every other in @applications {
+        guaranteed = @budget.guaranteed_share(other.needs.weight, @total_weight())
+        @bytes_for(other).sum() <= other.needs.minimum() + guaranteed
+      }
+  }
 
 pub spec fn Grants.total_weight(self) -> Int { @applications.sum(each => each.needs.weight) }
 

@@ -105,6 +105,14 @@ pub fn allot(budget: Budget, teams: [TeamNeeds]) -> List<List<Supply>> {
         and every at, need in team.operations { result[t][at] <= need.minimum })
   }
 
+  // Nor does one go short while any team has more than its minimums and its guaranteed share.
+  claim every t, team in teams {
+    (every at, need in team.operations { result[t][at] >= need.minimum })
+      or every o, other in teams {
+        result[o].sum() <= other.minimum() + budget.guaranteed_share(other.weight, total_weight)
+      }
+  }
+
   totals = teams.map(team => team.total())
   parts = split(budget, totals)
   prove totals.sum(need => need.weight) == total_weight

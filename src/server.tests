@@ -159,12 +159,16 @@ fn check_shares(config: Config, spends: [Spend]) {
 
   reserve = budget * config.reserve_percent / 100
   all_minimums_fit = spends.sum(each => each.estimate.minimum) <= reserve
+  is_any_cut = spends.any(each => each.bytes < each.estimate.minimum)
   total_weight = config.teams.sum(team => team.weight)
   for at, team in config.teams {
     own = spends.filter(each => team_services[at].has(each.service))
     spent = own.sum(each => each.bytes)
     guaranteed = (budget - reserve) * team.weight / total_weight
     expect spent >= min(guaranteed, own.sum(each => each.estimate.demand))
+    if is_any_cut {
+      expect spent <= guaranteed + own.sum(each => each.estimate.minimum)
+    }
 
     if own.any(each => each.bytes < each.estimate.minimum) {
       expect not all_minimums_fit
