@@ -1,8 +1,8 @@
 # Notes
 
 ## Open questions
-- **Who may report?** The spec doesn't say, so nobody signs in. Anyone who can reach the port can report as any service in the config. That can change the rates of the service's team, and use up what other teams would have borrowed from it, but it can't touch their guaranteed shares. Listen on a private network.
-- **What if the minimums don't fit?** A team with very many operations could take the whole budget in minimums. So minimums come first only up to a reserve, which is a set part of the budget, and a team's guaranteed share is its part, by weight, of the rest. Beyond the reserve, teams divide by weight alone, so one team's minimums can be cut while another borrows unused allowance. Rule 5 says when.
+- **Who may report?** The spec doesn't say, so nobody signs in. Anyone who can reach the port can report as any service in the config. That can change the rates of the service's team, and use up what other teams would have borrowed, but it can't touch their guaranteed shares. Listen on a private network.
+- **What if the minimums don't fit?** A team with very many operations could take the whole budget in minimums. So minimums come before guaranteed shares only up to a reserve, which is a set part of the budget, and a team's guaranteed share is its part, by weight, of the rest. Minimums always come before borrowing, so a team that reports very many operations, or one huge trace size, can take all of the unused allowance. A cap on an operation's minimum would limit that.
 - **What could an idle operation use?** One that has been called before, and is still being reported, counts as one trace a round, or its next call would never be recorded. One that has never been called gets nothing.
 - **What are error counts for?** They give an operation more weight inside its own team. They never move bytes between teams.
 
@@ -11,7 +11,7 @@
 2. No operation is allotted more than it could use.
 3. A busy team can't take another's guaranteed share.
 4. A repeated request never inflates the measured demand, however late it comes.
-5. A rare operation gets its minimum, and no allowance is left over while an operation could use it. Rules 1 and 3 come first, so a minimum can be cut, but only if the minimums overflow the reserve, and its own team's overflow that team's part of the reserve and guaranteed share together. The team then gets at least that much, and spends all that it gets on minimums.
+5. A rare operation gets its minimum, and no allowance is left over while an operation could use it. Rules 1 and 3 come first, so a minimum can be cut, but only if the minimums overflow the reserve, and its own team's overflow that team's part of the reserve and guaranteed share together. The team then gets at least that much, and spends all that it gets on minimums, and no team gets more than its minimums plus its guaranteed share.
 6. No reply lets an operation record more than it was allotted, even by the default rate.
 7. No datagram stops the server, or turns it into a flood against someone else.
 

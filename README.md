@@ -44,7 +44,7 @@ The file is read once. The exit code is 2 for a bad option or config, and 0 afte
 
 1. An operation's **demand** is the bytes that recording all of its requests would have taken, in the busiest of its last six rounds.
 2. Its **minimum** is `minimum_traces` traces, or its whole demand if that's less. Minimums are paid from the reserve. If they don't all fit, teams divide the reserve by weight.
-3. Teams divide the remainder by weight, and what one can't use goes to the others. So a team's **guaranteed share** is its part, by weight, of the budget outside the reserve.
+3. A team's **guaranteed share** is its part, by weight, of the budget outside the reserve. What it can't use pays any minimums that are still short, and then goes to the others by weight.
 4. A team pays its operations' minimums first, out of all that it gets, and divides the rest among them by weight. An operation's weight is 1, plus 1 for each whole percent of its requests that failed in its worst recent round, up to 10.
 5. An operation's **rate** is its bytes over its demand, rounded down.
 
@@ -85,7 +85,7 @@ The proofs run from a report that has been read to the text of its reply. They h
 - **Demand.** A plan has just the operations that were reported in the last round, and that the server remembers being called. Each one's demand is what was counted in the busiest of the last six rounds, and its minimum is `minimum_traces` of that round's traces, or all of them if there were fewer. If it was idle in all six, both are one trace, of the average size in its last round with a call.
 - **The budget.** A plan's bytes never add up to more than the budget, and none are left over while there's demand for them. No operation's are more than its demand, and its rate is the highest that fits in them at that demand.
 - **Guaranteed shares.** Each team gets its own if it can use it, whatever the others ask for.
-- **Minimums.** An operation is allotted its minimum if all minimums fit in the reserve, or if its own team's fit in that team's part of the reserve and guaranteed share together. If one is cut, its team got at least that much, and none of the team's operations got more than a minimum. While its team's minimums fit, an operation with at most `minimum_traces` requests in each recent round has rate 1 in the plan.
+- **Minimums.** An operation is allotted its minimum if all minimums fit in the reserve, or if its own team's fit in that team's part of the reserve and guaranteed share together. If one is cut, its team got at least that much, none of the team's operations got more than a minimum, and no team got more than its minimums plus its guaranteed share. While its team's minimums fit, an operation with at most `minimum_traces` requests in each recent round has rate 1 in the plan.
 - **Replies.** A known service's report about the last round is always answered with rates. A listed rate is exactly the plan's if that instance was counted for the operation in the round before, and otherwise 0. The default is no higher than any rate that it stands for. It may be lower, so an operation that's left out of a reply can record less than its minimum unless its line is sent again.
 - **Bad input.** No datagram makes the code that answers it panic, and no reply is over 1,200 bytes.
 

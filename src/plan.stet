@@ -2,8 +2,8 @@
 import ./census { max_operations, max_total }
 import ./shares { Bytes, Supply, Want, Weight, part_by_weight }
 
-// Minimums come before weights, but only up to `reserve`. Otherwise a team could take the whole
-// budget by having enough operations.
+// Minimums come before guaranteed shares, but only up to `reserve`. Otherwise a team could take the
+// whole budget by having enough operations.
 pub data Budget { bytes: Supply, reserve: Supply } where reserve <= bytes
 
 // What an operation or a team asks for. `demand` is enough to record all of its requests.
@@ -37,8 +37,17 @@ fn TeamNeeds.total(self) -> Need {
   }
 }
 
-// Pays the minimums out of the reserve, and then divides the remainder by weight.
-fn split(budget: Budget, needs: [Need]) -> List<Supply> {
+fn minimums(needs: [Need]) -> List<Want> {
+  needs.map(need => Want { bytes: need.minimum, weight: need.weight })
+}
+
+fn demands(needs: [Need]) -> List<Want> {
+  needs.map(need => Want { bytes: need.demand, weight: need.weight })
+}
+
+// Pays minimums out of the reserve, and then the guaranteed shares. What's left goes first to any
+// minimums that are still short, and then to the demands.
+fn split_among_teams(budget: Budget, needs: [Need]) -> List<Supply> {
   spec total_weight = needs.sum(need => need.weight)
   claim result.size == needs.size
   claim result.sum() == min(budget.bytes, needs.sum(need => need.demand))
@@ -55,18 +64,32 @@ fn split(budget: Budget, needs: [Need]) -> List<Supply> {
     every at, need in needs { result[at] >= need.minimum }
   }
 
-  claim if budget.reserve == budget.bytes and needs.sum(need => need.minimum) >= budget.bytes {
+  claim (every at, need in needs { result[at] >= need.minimum }) or every at, need in needs {
+    result[at] <= need.minimum + budget.guaranteed_share(need.weight, total_weight)
+  }
+
+  reserved = shares.divide(budget.reserve, minimums(needs))
+  guaranteed = shares.own_parts(budget.bytes - budget.reserve, demands(needs))
+  secured = List.filled_by(needs.size, at => {
+    Supply(min(reserved[at] + guaranteed[at], needs[at].demand))
+  })
+
+  with_minimums = shares.top_up(secured, minimums(needs), budget.bytes)
+  shares.top_up(with_minimums, demands(needs), budget.bytes)
+}
+
+// A team's operations don't need protecting from each other's minimums, so those always come first.
+fn split_among_operations(bytes: Supply, needs: [Need]) -> List<Supply> {
+  claim result.size == needs.size
+  claim result.sum() == min(bytes, needs.sum(need => need.demand))
+  claim every at, need in needs { result[at] <= need.demand }
+  claim if needs.sum(need => need.minimum) <= bytes {
+    every at, need in needs { result[at] >= need.minimum }
+  } else {
     every at, need in needs { result[at] <= need.minimum }
   }
 
-  minimums = needs.map(need => Want { bytes: need.minimum, weight: need.weight })
-  firsts = shares.divide(budget.reserve, minimums)
-  unmet = List.filled_by(needs.size, at => {
-    Want { bytes: needs[at].demand - firsts[at], weight: needs[at].weight }
-  })
-
-  seconds = shares.divide(budget.bytes - firsts.sum(), unmet)
-  List.filled_by(needs.size, at => Supply(firsts[at] + seconds[at]))
+  shares.top_up(shares.divide(bytes, minimums(needs)), demands(needs), bytes)
 }
 
 // Returns the bytes for each operation of each team.
@@ -114,15 +137,12 @@ pub fn allot(budget: Budget, teams: [TeamNeeds]) -> List<List<Supply>> {
   }
 
   totals = teams.map(team => team.total())
-  parts = split(budget, totals)
+  parts = split_among_teams(budget, totals)
   prove totals.sum(need => need.weight) == total_weight
   prove totals.sum(need => need.minimum) == teams.sum(team => team.minimum())
   prove totals.sum(need => need.demand) == teams.sum(team => team.demand())
 
-  // A team's operations don't need protecting from each other's minimums, so all of it is reserve.
-  rows = List.filled_by(teams.size, t => {
-    split(Budget { bytes: parts[t], reserve: parts[t] }, teams[t].operations)
-  })
+  rows = List.filled_by(teams.size, t => split_among_operations(parts[t], teams[t].operations))
 
   prove every t in 0..teams.size { rows[t].sum() == parts[t] }
   prove every t, team in teams {

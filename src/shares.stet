@@ -36,8 +36,23 @@ pub fn divide(supply: Supply, wants: [Want]) -> List<Supply> {
   List.filled_by(wants.size, at => Supply(own[at] + passed[at]))
 }
 
+// Adds to the shares that were `given`, by weight, until they come to `total` or every want is met.
+pub fn top_up(given: [Supply], wants: [Want], total: Supply) -> List<Supply> {
+  proved require given.size == wants.size and given.sum() <= total
+  claim result.size == wants.size and result.sum() <= total
+  claim every at, want in wants { given[at] <= result[at] <= max(given[at], want.bytes) }
+  claim result.sum() == total or every at, want in wants { result[at] >= want.bytes }
+
+  unmet = List.filled_by(wants.size, at => {
+    Want { ..wants[at], bytes: max(wants[at].bytes - given[at], 0) }
+  })
+
+  added = divide(total - given.sum(), unmet)
+  List.filled_by(wants.size, at => Supply(given[at] + added[at]))
+}
+
 // Returns as much of its own part by weight as each want can use.
-fn own_parts(supply: Supply, wants: [Want]) -> List<Supply> {
+pub fn own_parts(supply: Supply, wants: [Want]) -> List<Supply> {
   claim result.size == wants.size and result.sum() <= supply
   claim every at, want in wants {
     part = part_by_weight(supply, want.weight, wants.sum(each => each.weight))
