@@ -122,7 +122,6 @@ fn pass_along(supply: Supply, wants: [Want]) -> List<Supply> {
     invariant shares.size == at
     invariant every i in 0..at { fill(wants[i], level) <= shares[i] <= wants[i].bytes }
     invariant shares.sum() + left == wants[..at].sum(each => fill(each, level)) + spare
-    invariant shares.sum() <= wants[..at].sum(each => each.bytes)
     invariant left == 0 or shares.sum() == wants[..at].sum(each => fill(each, level + 1))
 
     base = want.at_level(level)
