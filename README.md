@@ -42,7 +42,7 @@ The file is read once. The exit code is 2 for a bad option or config, and 0 afte
 
 ## How the budget is divided
 
-1. An operation's **demand** is the bytes that recording all of its requests would have taken, in the busiest of its last six rounds.
+1. An operation's **demand** is the bytes that recording all of its requests would have taken, in the busiest of its last six rounds. If it was idle in all six, or has never been called, its demand is one trace.
 2. Its **minimum** is `minimum_traces` traces, or its whole demand if that's less. Minimums are paid from the reserve. If they don't all fit, teams divide the reserve by weight.
 3. A team's **guaranteed share** is its part, by weight, of the budget outside the reserve. What it can't use pays any minimums that are still short, and then goes to the others by weight.
 4. A team pays its operations' minimums first, out of all that it gets, and divides the rest among them by weight. An operation's weight is 1, plus 1 for each whole percent of its requests that failed in its worst recent round, up to 10.
@@ -76,7 +76,7 @@ A datagram that doesn't begin with `report ID` gets no reply.
 
 A reply is at most 1,200 bytes. `DEFAULT` is for the operations **of that report** which didn't fit, and is the lowest of their rates. To get their exact rates, send their lines again in a smaller report. An operation that the instance didn't report has rate 0.
 
-An instance should report at a random point in the first half of each round, list every operation even if its count is 0, and send again until it gets a reply. If the reply leaves operations out, it should send those lines again until each is listed, since the default can be far too low, and is 0 if many have never been called. It can split its lines over any number of reports. Only its first line about an operation counts in each round, so repeats are always safe.
+An instance should report at a random point in the first half of each round, list every operation even if its count is 0, and send again until it gets a reply. **Give a realistic `TRACE_BYTES` with a count of 0.** Until the server has seen a call, it sets aside one trace of the largest size that any instance gave. If the reply leaves operations out, it should send those lines again until each is listed, since the default can be far too low. It can split its lines over any number of reports. Only its first line about an operation counts in each round, so repeats are always safe.
 
 ## What's proved, and what's tested
 

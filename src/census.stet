@@ -2,7 +2,7 @@
 //
 // Repeats are found line by line and not by a report's id, so it's safe to send a line again under
 // another id, from another address, or packed with other lines.
-import ./report { Count }
+import ./report { Count, TraceBytes }
 
 // The quotas are for each team, so that one can't crowd out another.
 pub const max_operations = 10_000
@@ -26,7 +26,12 @@ pub spec fn Traffic.is_sum_of(self, before: Traffic, count: Count) -> Bool {
     and @bytes == before.bytes + count.requests * count.trace_bytes
 }
 
-pub data Tally { traffic: Traffic = Traffic {}, instances: Set<Text> = Set() }
+// `largest_trace` is the largest size that a counted line gave, even one with no requests.
+pub data Tally {
+  traffic: Traffic = Traffic {},
+  largest_trace: TraceBytes = 1,
+  instances: Set<Text> = Set(),
+}
 
 pub type Census { pub readonly tallies: Map<Operation, Tally> = Map(), lines: Size = 0 }
   claim @tallies.size <= max_operations and @lines <= max_lines
@@ -48,6 +53,10 @@ pub fn Census.traffic(self, operation: Operation) -> Traffic {
   @tallies.get(operation)?.traffic else Traffic {}
 }
 
+pub spec fn Census.largest_trace(self, operation: Operation) -> Int {
+  @tallies.get(operation)?.largest_trace else 0
+}
+
 pub fn Census.has_room(self, operation: Operation, count: Count) -> Bool {
   // The quotas in NOTES.md keep a line out, and nothing else does.
   claim result
@@ -60,7 +69,7 @@ pub fn Census.has_room(self, operation: Operation, count: Count) -> Bool {
     and count.requests * count.trace_bytes <= max_total - @traffic(operation).bytes
 }
 
-// True if both have the same traffic for the operation, from the same instances.
+// True if both have the same traffic and sizes for the operation, from the same instances.
 pub spec fn Census.agrees_on(self, operation: Operation, other: Census) -> Bool {
   identical(@tallies.get(operation), other.tallies.get(operation))
 }
@@ -74,6 +83,7 @@ pub spec fn Census.adds_line(
   count: Count,
 ) -> Bool {
   @traffic(operation).is_sum_of(before.traffic(operation), count)
+    and @largest_trace(operation) == max(before.largest_trace(operation), count.trace_bytes)
     and @has(operation, instance)
     and every other: Text {
       other == instance or @has(operation, other) == before.has(operation, other)
@@ -108,6 +118,7 @@ pub fn Census.add(edit self, operation: Operation, instance: Str, count: Count) 
 
   edit tally = @tallies.get_or_insert(operation, Tally {})
   tally.instances.add(instance)
+  tally.largest_trace = max(tally.largest_trace, count.trace_bytes)
   tally.traffic = Traffic {
     requests: tally.traffic.requests + count.requests,
     errors: tally.traffic.errors + count.errors,

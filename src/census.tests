@@ -21,6 +21,16 @@ test "the first count stands, even if a repeat differs" {
   expect census.traffic(operation("pay")).requests == 10
 }
 
+test "the largest trace size comes from the counted lines alone" {
+  var census = Census()
+  _ = census.add(operation("pay"), "a", count(0, 5000))
+  _ = census.add(operation("pay"), "b", count(0, 8000))
+  _ = census.add(operation("pay"), "c", count(0, 100))
+  expect census.add(operation("pay"), "a", count(0, 90_000)) == :repeat
+  expect census.add(operation("pay"), "d", count(1_000_000_000, 1_000_000)) == :over_quota
+  expect census.tallies[operation("pay")].largest_trace == 8000
+}
+
 test "a team at its quota of operations can still report those that it has" {
   var census = Census()
   for n in 0..max_operations {

@@ -80,6 +80,11 @@ fn Sample.weight(self) -> Weight {
   min(1 + @traffic.errors * 100 / @traffic.requests, max_weight)
 }
 
+// An idle or never-called operation needs one trace, or its next call wouldn't be recorded.
+pub fn idle_need(trace_bytes: Total) -> Need {
+  Need { minimum: trace_bytes, demand: trace_bytes, weight: 1 }
+}
+
 pub fn History.need(self, minimum_traces: MinimumTraces) -> Need {
   claim 1 <= result.demand <= census.max_total
 
@@ -102,10 +107,7 @@ pub fn History.need(self, minimum_traces: MinimumTraces) -> Need {
     result.minimum == result.demand
   }
 
-  busiest = @recent.max_by(sample => sample.traffic.bytes) else {
-    one_trace = @latest.cost(1)
-    return Need { minimum: one_trace, demand: one_trace, weight: 1 }
-  }
+  busiest = @recent.max_by(sample => sample.traffic.bytes) else return idle_need(@latest.cost(1))
 
   var weight: Weight = 1
   for sample in @recent { weight = max(weight, sample.weight()) }

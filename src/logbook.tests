@@ -6,7 +6,7 @@ pub data Key { service: Text, name: Text }
 // `round` is the one in which the line arrived.
 pub data Entry { round: Int, key: Key, instance: Text, requests: Int, trace_bytes: Int }
 
-pub data Estimate { demand: Int = 0, minimum: Int = 0 }
+pub data Estimate { demand: Int, minimum: Int }
 
 pub data Logbook { entries: List<Entry> = [] }
 
@@ -28,7 +28,7 @@ pub fn Logbook.estimates(self, round: Int, minimum_traces: Int) -> Map<Key, Esti
     estimates[entry.key] = estimate(own_entries, round, minimum_traces)
   }
 
-  estimates.filter((_, each) => each.demand > 0)
+  estimates
 }
 
 data Calls { round: Int, requests: Int, bytes: Int }
@@ -50,7 +50,12 @@ fn estimate(entries: [Entry], now: Int, minimum_traces: Int) -> Estimate {
     if requests > 0 { called.push(Calls { round, requests, bytes }) }
   }
 
-  latest = called.last() else return Estimate {}
+  latest = called.last() else {
+    sizes = entries.filter(entry => entry.round == now - 1).map(entry => entry.trace_bytes)
+    largest = sizes.max() else never
+    return Estimate { demand: largest, minimum: largest }
+  }
+
   recent = called.filter(calls => calls.round >= now - 6)
   most = recent.map(calls => calls.bytes).max()
     else return Estimate { demand: latest.cost(1), minimum: latest.cost(1) }

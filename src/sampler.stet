@@ -122,11 +122,12 @@ pub fn Sampler.submit(edit self, report: Report) -> Answer fails Refusal {
   claim if fails { identical(self, old self) }
   claim @round == old @round and identical(@grants, old @grants)
 
-  // Sending a line again leaves its operation's traffic as it was.
+  // Sending a line again leaves its operation's traffic and trace size as they were.
   claim every at, team in old @teams {
     every operation: Operation {
       if team.open.has(operation, report.instance) {
         @teams[at].open.traffic(operation) == team.open.traffic(operation)
+          and @teams[at].open.largest_trace(operation) == team.open.largest_trace(operation)
       }
     }
   }
@@ -186,15 +187,15 @@ pub proof fn counted_traffic_fits_its_grant(sampler: Sampler, at: Size, operatio
   }
 }
 
-// However busy the others are, a rare or idle operation records every request, as long as its own
-// team's minimums fit.
+// However busy the others are, a rare, idle or never-called operation records every request, as
+// long as its own team's minimums fit.
 pub proof fn rare_operation_is_recorded_in_full(sampler: Sampler, at: Size, operation: Operation) {
   require at < sampler.teams.size
 
   spec team = sampler.teams[at]
   spec grants = sampler.grants
 
-  require team.closed.tallies.has(operation) and team.histories.has(operation)
+  require team.closed.tallies.has(operation)
   require every sample: Sample {
     if team.saw(operation, sample) and sample.round >= sampler.round - 6 {
       sample.traffic.requests <= sampler.config.minimum_traces

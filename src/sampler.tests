@@ -42,14 +42,22 @@ test "an instance gets a rate only for what it reported in the last round" {
   expect sampler.send(4, "shop b", "1 0 100 pay\n1 0 100 view") == [0, 0]
 }
 
-test "an operation that was never called gets nothing, and an idle one stays visible" {
+test "an operation that was never called stays visible, as an idle one does" {
   var sampler = Sampler(two_teams)
-  _ = sampler.send(1, "shop a", "0 0 100 unused\n7 0 100 idle")
+  _ = sampler.send(1, "shop a", "0 0 300 unused\n7 0 100 idle")
   for round in 2..50 {
-    expect sampler.send(round, "shop a", "0 0 100 unused\n0 0 100 idle") == [0, full_rate]
+    expect sampler.send(round, "shop a", "0 0 300 unused\n0 0 100 idle") == [full_rate, full_rate]
   }
 
-  expect sampler.grants.by_operation.values().map(grant => grant.bytes) == [100]
+  expect sampler.grants.by_operation.values().map(grant => grant.bytes) == [300, 100]
+}
+
+test "a never-called operation has the last round's size, and a rate only where it was counted" {
+  var sampler = Sampler(two_teams)
+  expect sampler.send(1, "shop a", "0 0 900 unused") == [0]
+  expect sampler.send(2, "shop a", "0 0 200 unused") == [full_rate]
+  expect sampler.send(3, "shop b", "0 0 700 unused") == [0]
+  expect sampler.grants.by_operation.values().map(grant => grant.demand) == [200]
 }
 
 test "an idle operation's trace has the average size of its last calls, rounded up" {
@@ -63,11 +71,12 @@ test "an idle operation's trace has the average size of its last calls, rounded 
 }
 
 test "an operation that's left out for six rounds is forgotten" {
-  (round, rate) = each((7, full_rate), (8, 0))
+  (round, demand) = each((7, 100), (8, 300))
   var sampler = Sampler(two_teams)
   _ = sampler.send(1, "shop a", "7 0 100 idle")
-  _ = sampler.send(round, "shop a", "0 0 100 idle")
-  expect sampler.send(round + 1, "shop a", "0 0 100 idle") == [rate]
+  _ = sampler.send(round, "shop a", "0 0 300 idle")
+  expect sampler.send(round + 1, "shop a", "0 0 300 idle") == [full_rate]
+  expect sampler.grants.by_operation.values().map(grant => grant.demand) == [demand]
 }
 
 test "a report for another round, or an unknown service, is refused" {
@@ -91,9 +100,9 @@ type Pick = first | second
 
 data Line { service: Service, instance: Pick, operation: Pick, requests: u8, trace_bytes: u8 }
 
-// `copy_of` sends an earlier datagram again, which may be from any round. `stay_idle` goes on
-// sending the last few lines, with no requests.
-type Step = send(Line) | copy_of(u8) | next_round | skip(Rounds) | stay_idle(Rounds)
+// `list` sends a line with no requests. `copy_of` sends an earlier datagram again, which may be
+// from any round. `stay_idle` goes on sending the last few lines, with no requests.
+type Step = send(Line) | list(Line) | copy_of(u8) | next_round | skip(Rounds) | stay_idle(Rounds)
 type Rounds = Int where 1 <= it <= 7
 
 fn Line.entry(self, round: Round) -> Entry {
@@ -138,8 +147,9 @@ test "every plan keeps the rules, whatever is sent or repeated" (steps: List<Ste
   sampler.advance(1)
   for step in steps + [:next_round] {
     match step {
-      :send(line) => {
-        entry = line.entry(sampler.round)
+      :send(line) | :list(line) => {
+        var entry = line.entry(sampler.round)
+        if step is :list(_) { entry.requests = 0 }
         _ = sampler.submit(as_report(entry))
         log.add(entry)
         sent.push(entry)

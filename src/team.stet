@@ -1,7 +1,7 @@
 // What the server knows about one team's traffic.
 import ./census { Census, Operation, Traffic }
 import ./grants { Application }
-import ./history { History, MinimumTraces, Sample }
+import ./history { History, MinimumTraces, Sample, idle_need }
 import ./plan { Need, TeamNeeds }
 import ./report { Report }
 import ./rounds { Round }
@@ -229,18 +229,32 @@ spec fn Team.is_estimate(
   }
 }
 
-// True if the application asks for just what was reported, for each known operation that was
-// reported in the last round.
+// True if `need` is what the operation calls for. With no call to go by, that's one trace of the
+// largest size that was counted in the last round.
+spec fn Team.is_need(
+  self,
+  operation: Operation,
+  need: Need,
+  minimum_traces: MinimumTraces,
+) -> Bool {
+  if @histories.has(operation) {
+    any sample: Sample { @is_estimate(operation, sample, need, minimum_traces) }
+  } else {
+    need.demand == @closed.largest_trace(operation)
+      and need.minimum == need.demand
+      and need.weight == 1
+  }
+}
+
+// True if the application asks for just what was reported, for each operation that was counted in
+// the last round.
 pub spec fn Team.asks_for(self, application: Application, minimum_traces: MinimumTraces) -> Bool {
   application.needs.weight == @weight
     and (every operation: Operation {
-      application.operations.has(operation)
-        == (@closed.tallies.has(operation) and @histories.has(operation))
+      application.operations.has(operation) == @closed.tallies.has(operation)
     })
     and every at, operation in application.operations {
-      any sample: Sample {
-        @is_estimate(operation, sample, application.needs.operations[at], minimum_traces)
-      }
+      @is_need(operation, application.needs.operations[at], minimum_traces)
     }
 }
 
@@ -257,27 +271,29 @@ proof fn need_is_estimate(
 }
 
 // Lists the operations that could use some bytes. One that nobody reported in the last round has
-// nobody to be given its rate, and one with no history has never been called.
+// nobody to be given its rate.
 pub fn Team.application(self, minimum_traces: MinimumTraces) -> Application {
   claim @asks_for(result, minimum_traces)
   claim result.has_no_repeats()
 
   var operations = List<Operation>(), needs = List<Need>()
-  for operation, _ in @closed.tallies {
+  for operation, tally in @closed.tallies {
     invariant operations.size == needs.size
     invariant every key: Operation {
-      operations.has(key)
-        == (@closed.tallies.has(key) and @histories.has(key) and not _rest.has(key))
+      operations.has(key) == (@closed.tallies.has(key) and not _rest.has(key))
     }
 
-    invariant every at, key in operations {
-      any sample: Sample { @is_estimate(key, sample, needs[at], minimum_traces) }
+    invariant every at, key in operations { @is_need(key, needs[at], minimum_traces) }
+
+    need = if @histories.get(operation) is some(history) {
+      proof need_is_estimate(self, operation, history, minimum_traces)
+      history.need(minimum_traces)
+    } else {
+      idle_need(tally.largest_trace)
     }
 
-    history = @histories.get(operation) else continue
-    proof need_is_estimate(self, operation, history, minimum_traces)
     operations.push(operation)
-    needs.push(history.need(minimum_traces))
+    needs.push(need)
   }
 
   Application { needs: TeamNeeds { weight: @weight, operations: needs }, operations }

@@ -1,0 +1,64 @@
+// Worked examples with the settings in example.json, which give each round a million bytes.
+import ./config { Config, TeamConfig }
+import ./rounds { Round, RoundTime }
+import ./server { Server }
+
+const example = Config {
+  bytes_per_second: 100_000,
+  teams: [
+    TeamConfig { name: "payments", weight: 3, services: ["checkout", "billing"] },
+    TeamConfig { name: "discovery", weight: 1, services: ["search"] },
+  ],
+}
+
+const orders = "20000 0 1000 POST /orders"
+
+// Sends a report during `round`, and returns the reply from its default rate on.
+fn send(edit server: Server, round: Round, lines: Str, sender: Str = "checkout web-1") -> Text {
+  time = RoundTime { round, left_ms: 6400, length_ms: 10_000 }
+  reply = server.answer("report 7 {sender} {round - 1}\n{lines}", time) else panic("no reply")
+  reply.strip_prefix("rates 7 {round} 6400 10000 ") else panic("the reply has no rates")
+}
+
+// Sends each sender's lines in two rounds running, and returns the second round's replies.
+fn second_replies(reports: [(Str, Str)]) -> List<Text> {
+  var server = Server(example)
+  for (sender, lines) in reports { _ = send(edit server, 1, lines, sender) }
+  reports.map(((sender, lines)) => send(edit server, 2, lines, sender))
+}
+
+fn second_reply(lines: Str) -> Text { second_replies([("checkout web-1", lines)])[0] }
+
+test "a never-called operation counts as one trace" {
+  expect second_reply("{orders}\n0 0 5000 POST /refunds")
+    == "0\n0.04975 POST /orders\n1 POST /refunds\n"
+}
+
+test "that trace has the largest size that was counted, which a repeat can't raise" {
+  replies = second_replies([
+    ("checkout web-1", "{orders}\n0 0 5000 POST /refunds"),
+    ("checkout web-2", "0 0 8000 POST /refunds"),
+    ("checkout web-1", "0 0 90000 POST /refunds"),
+  ])
+  expect replies[0] == "0\n0.0496 POST /orders\n1 POST /refunds\n"
+  expect replies[1..].all(reply => reply == "0\n1 POST /refunds\n")
+}
+
+test "many never-called operations don't pull the default to 0" {
+  routes = List.filled_by(160, n => {
+    "{if n < 100 { 0 } else { 1 }} 0 1000 GET /api/v2/listings/route-{100 + n}"
+  })
+
+  lines = second_reply("{orders}\n{routes.join("\n")}").lines()
+  expect lines[0] == "1" and lines[1] == "0.042 POST /orders"
+  expect lines[2..].all(line => line.starts_with("1 GET /api/v2/listings/route-"))
+}
+
+test "once a call is remembered, its size counts and the listed one doesn't" {
+  var server = Server(example)
+  for round in 1..=12 {
+    refunds = if round == 2 { "1 0 2000" } else { "0 0 5000" }
+    reply = send(edit server, round, "{orders}\n{refunds} POST /refunds")
+    if round >= 3 { expect reply == "0\n0.0499 POST /orders\n1 POST /refunds\n" }
+  }
+}
