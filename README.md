@@ -43,7 +43,7 @@ The file is read once. The exit code is 2 for a bad option or config, and 0 afte
 ## How the budget is divided
 
 1. An operation's **demand** is the bytes that recording all of its requests would have taken, in the busiest of its last six rounds. If it was idle in all six, or has never been called, its demand is one trace.
-2. Its **minimum** is `minimum_traces` traces, or its whole demand if that's less. Minimums are paid from the reserve. If they don't all fit, teams divide the reserve by weight.
+2. Its **minimum** is `minimum_traces` traces, or its whole demand if that's less, and at most a tenth of the round's budget, rounded up. Minimums are paid from the reserve. If they don't all fit, teams divide the reserve by weight.
 3. A team's **guaranteed share** is its part, by weight, of the budget outside the reserve. What it can't use pays any minimums that are still short, and then goes to the others by weight.
 4. A team pays its operations' minimums first, out of all that it gets, and divides the rest among them by weight. An operation's weight is 1, plus 1 for each whole percent of its requests that failed in its worst recent round, up to 10.
 5. An operation's **rate** is its bytes over its demand, rounded down to nine places.

@@ -62,3 +62,23 @@ test "once a call is remembered, its size counts and the listed one doesn't" {
     if round >= 3 { expect reply == "0\n0.0499 POST /orders\n1 POST /refunds\n" }
   }
 }
+
+test "an operation with huge traces has a minimum of only a tenth of the budget" {
+  expect second_reply("{orders}\n5 0 1000000 POST /export")
+    == "0\n0.022625 POST /orders\n0.1095 POST /export\n"
+}
+
+test "so it leaves the unused allowance to be divided by weight" {
+  expect second_replies([("checkout web-1", orders), ("search s-1", "5 0 1000000 GET /dump")])
+    == ["0\n0.0338125 POST /orders\n", "0\n0.06475 GET /dump\n"]
+}
+
+test "the cap holds for idle and never-called operations too" {
+  var server = Server(example)
+  _ = send(edit server, 1, "{each(0, 1)} 0 1000000 POST /export")
+  lines = "{orders}\n0 0 1000000 POST /export"
+  for round in 2..9 { _ = send(edit server, round, lines) }
+
+  // The minimums are 5,000 and 100,000 bytes, and each gets half of the other 895,000.
+  expect send(edit server, 9, lines) == "0\n0.022625 POST /orders\n0.5475 POST /export\n"
+}

@@ -85,6 +85,7 @@ pub fn idle_need(trace_bytes: Total) -> Need {
   Need { minimum: trace_bytes, demand: trace_bytes, weight: 1 }
 }
 
+// The minimum here is before the cap, which depends on the budget.
 pub fn History.need(self, minimum_traces: MinimumTraces) -> Need {
   claim 1 <= result.demand <= census.max_total
 

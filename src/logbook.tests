@@ -19,13 +19,17 @@ pub fn Logbook.add(edit self, take entry: Entry) {
   if not @has(entry.round, entry.key, entry.instance) { @entries.push(entry) }
 }
 
-// The estimates behind the plan that's made as `round` begins.
-pub fn Logbook.estimates(self, round: Int, minimum_traces: Int) -> Map<Key, Estimate> {
+// The estimates behind the plan that's made as `round` begins, with `budget` bytes to divide.
+pub fn Logbook.estimates(self, round: Int, minimum_traces: Int, budget: Int) -> Map<Key, Estimate> {
   var estimates = Map<Key, Estimate>()
   for entry in @entries {
     if entry.round != round - 1 or estimates.has(entry.key) { continue }
     own_entries = @entries.filter(other => other.key == entry.key)
-    estimates[entry.key] = estimate(own_entries, round, minimum_traces)
+    uncapped = estimate(own_entries, round, minimum_traces)
+    estimates[entry.key] = Estimate {
+      ..uncapped,
+      minimum: min(uncapped.minimum, (budget + 9) / 10),
+    }
   }
 
   estimates

@@ -6,8 +6,19 @@ import ./shares { Bytes, Supply, Want, Weight, part_by_weight }
 // whole budget by having enough operations.
 pub data Budget { bytes: Supply, reserve: Supply } where reserve <= bytes
 
+// No operation's minimum is more than this, or one with huge traces could take nearly everything.
+pub fn Budget.max_minimum(self) -> Bytes {
+  claim @bytes <= result * 10 < @bytes + 10
+
+  @bytes.ceil_div(10)
+}
+
 // What an operation or a team asks for. `demand` is enough to record all of its requests.
 pub data Need { minimum: Bytes, demand: Bytes, weight: Weight } where minimum <= demand
+
+pub fn Need.capped(self, max_minimum: Bytes) -> Need {
+  Need { ..self, minimum: min(@minimum, max_minimum) }
+}
 
 // The bounds keep a team's total within an Int.
 pub data TeamNeeds { weight: Weight, operations: List<Need> }

@@ -72,3 +72,8 @@ test "minimums are cut when even the whole budget can't pay them" {
   tiny = Budget { bytes: 12, reserve: 2 }
   expect allot(tiny, [team(1, [need(10), need(10), need(2)])]) == [[5, 5, 2]]
 }
+
+test "the cap on a minimum is a tenth of the budget, rounded up" {
+  (bytes, cap) = each((0, 0), (1, 1), (10, 1), (11, 2), (1000, 100))
+  expect Budget { bytes, reserve: 0 }.max_minimum() == cap
+}

@@ -28,8 +28,9 @@ pub type Sampler {
     and every at, team in @teams { team.weight == @config.teams[at].weight }
   claim every method { identical(@config, old @config) }
   // The plan was made from what every team reported, up to the round before this one.
-  claim @grants.applications.size == @teams.size
-    and every at, team in @teams { team.asks_for(@grants.applications[at], @minimum_traces) }
+  claim @grants.applications.size == @teams.size and every at, team in @teams {
+    team.asks_for(@grants.applications[at], @minimum_traces, @grants.budget.max_minimum())
+  }
   claim every team in @teams { team.last_closed == @round - 1 }
   // A team has only its own services' operations.
   claim every at, team in @teams {
@@ -57,12 +58,14 @@ pub fn Sampler.new(config: Config) -> Sampler {
   }
 
   teams = config.teams.map(team => Team(team.weight))
+  budget = config.budget()
+  applications = teams.map(team => team.application(config.minimum_traces, budget.max_minimum()))
   Sampler {
     config: proof_only(config),
     minimum_traces: config.minimum_traces,
     team_positions: config.team_positions(),
     round: 0,
-    grants: Grants(config.budget(), teams.map(team => team.application(config.minimum_traces))),
+    grants: Grants(budget, applications),
     teams,
   }
 }
@@ -89,7 +92,9 @@ pub fn Sampler.advance(edit self, round: Round) {
   }
 
   @round = round
-  @grants = Grants(@grants.budget, @teams.map(team => team.application(@minimum_traces)))
+  max_minimum = @grants.budget.max_minimum()
+  applications = @teams.map(team => team.application(@minimum_traces, max_minimum))
+  @grants = Grants(@grants.budget, applications)
 }
 
 // The plan has no bytes for the traffic of an instance that it didn't count. If those got a rate,
@@ -188,7 +193,7 @@ pub proof fn counted_traffic_fits_its_grant(sampler: Sampler, at: Size, operatio
 }
 
 // However busy the others are, a rare, idle or never-called operation records every request, as
-// long as its own team's minimums fit.
+// long as its demand is within the cap and its own team's minimums fit.
 pub proof fn rare_operation_is_recorded_in_full(sampler: Sampler, at: Size, operation: Operation) {
   require at < sampler.teams.size
 
@@ -201,6 +206,9 @@ pub proof fn rare_operation_is_recorded_in_full(sampler: Sampler, at: Size, oper
       sample.traffic.requests <= sampler.config.minimum_traces
     }
   }
+
+  require grants.by_operation.get(operation) is some(grant)
+    and grant.demand * 10 < grants.budget.bytes + 10
 
   require grants.applications[at].needs.minimum()
     <= grants.budget.room_for_minimums(team.weight, grants.total_weight())

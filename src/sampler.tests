@@ -122,7 +122,7 @@ fn as_report(entry: Entry) -> Report {
 }
 
 fn check_plan(sampler: Sampler, log: Logbook) {
-  estimates = log.estimates(sampler.round, two_teams.minimum_traces)
+  estimates = log.estimates(sampler.round, two_teams.minimum_traces, 10_000)
   expect sampler.grants.by_operation.size == estimates.size
 
   var demands = [0, 0], allotted = [0, 0]

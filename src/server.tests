@@ -180,7 +180,7 @@ fn check_shares(config: Config, spends: [Spend]) {
 
 // Checks what was told in this round, and then lets some rounds pass.
 fn Fleet.wait(edit self, rounds: Few) {
-  estimates = @log.estimates(@round, @config.minimum_traces)
+  estimates = @log.estimates(@round, @config.minimum_traces, @config.bytes_per_second)
   expect @told.all((key, rate) => rate == 0 or estimates.has(key))
 
   recorded = estimates.map((key, estimate) => (@told.get(key) else 0) * estimate.demand).sum()

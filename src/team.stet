@@ -5,7 +5,7 @@ import ./history { History, MinimumTraces, Sample, idle_need }
 import ./plan { Need, TeamNeeds }
 import ./report { Report }
 import ./rounds { Round }
-import ./shares { Weight }
+import ./shares { Bytes, Weight }
 
 // `open` has this round's reports so far. `closed` has the last round's, which the plan was made
 // from. Only proofs have `past`, which is every census that has been closed, by its round.
@@ -214,18 +214,21 @@ spec fn Team.is_estimate(
   sample: Sample,
   need: Need,
   minimum_traces: MinimumTraces,
+  max_minimum: Bytes,
 ) -> Bool {
   if not @saw(operation, sample) { return false }
   if @is_recent(sample) {
     need.demand == sample.traffic.bytes
-      and need.minimum == sample.cost(minimum_traces)
+      and need.minimum == min(sample.cost(minimum_traces), max_minimum)
       and every other: Sample {
         if @saw(operation, other) and @is_recent(other) { other.traffic.bytes <= need.demand }
       }
   } else {
-    need.demand == sample.cost(1) and need.minimum == need.demand and every other: Sample {
-      if @saw(operation, other) { other.round <= sample.round }
-    }
+    need.demand == sample.cost(1)
+      and need.minimum == min(need.demand, max_minimum)
+      and every other: Sample {
+        if @saw(operation, other) { other.round <= sample.round }
+      }
   }
 }
 
@@ -236,25 +239,33 @@ spec fn Team.is_need(
   operation: Operation,
   need: Need,
   minimum_traces: MinimumTraces,
+  max_minimum: Bytes,
 ) -> Bool {
   if @histories.has(operation) {
-    any sample: Sample { @is_estimate(operation, sample, need, minimum_traces) }
+    any sample: Sample {
+      @is_estimate(operation, sample, need, minimum_traces, max_minimum)
+    }
   } else {
     need.demand == @closed.largest_trace(operation)
-      and need.minimum == need.demand
+      and need.minimum == min(need.demand, max_minimum)
       and need.weight == 1
   }
 }
 
 // True if the application asks for just what was reported, for each operation that was counted in
 // the last round.
-pub spec fn Team.asks_for(self, application: Application, minimum_traces: MinimumTraces) -> Bool {
+pub spec fn Team.asks_for(
+  self,
+  application: Application,
+  minimum_traces: MinimumTraces,
+  max_minimum: Bytes,
+) -> Bool {
   application.needs.weight == @weight
     and (every operation: Operation {
       application.operations.has(operation) == @closed.tallies.has(operation)
     })
     and every at, operation in application.operations {
-      @is_need(operation, application.needs.operations[at], minimum_traces)
+      @is_need(operation, application.needs.operations[at], minimum_traces, max_minimum)
     }
 }
 
@@ -263,17 +274,19 @@ proof fn need_is_estimate(
   operation: Operation,
   history: History,
   minimum_traces: MinimumTraces,
+  max_minimum: Bytes,
 ) {
   require team.histories.get(operation) == history and team.closed.tallies.has(operation)
   claim any sample: Sample {
-    team.is_estimate(operation, sample, history.need(minimum_traces), minimum_traces)
+    need = history.need(minimum_traces).capped(max_minimum)
+    team.is_estimate(operation, sample, need, minimum_traces, max_minimum)
   }
 }
 
 // Lists the operations that could use some bytes. One that nobody reported in the last round has
 // nobody to be given its rate.
-pub fn Team.application(self, minimum_traces: MinimumTraces) -> Application {
-  claim @asks_for(result, minimum_traces)
+pub fn Team.application(self, minimum_traces: MinimumTraces, max_minimum: Bytes) -> Application {
+  claim @asks_for(result, minimum_traces, max_minimum)
   claim result.has_no_repeats()
 
   var operations = List<Operation>(), needs = List<Need>()
@@ -283,17 +296,17 @@ pub fn Team.application(self, minimum_traces: MinimumTraces) -> Application {
       operations.has(key) == (@closed.tallies.has(key) and not _rest.has(key))
     }
 
-    invariant every at, key in operations { @is_need(key, needs[at], minimum_traces) }
+    invariant every at, key in operations { @is_need(key, needs[at], minimum_traces, max_minimum) }
 
     need = if @histories.get(operation) is some(history) {
-      proof need_is_estimate(self, operation, history, minimum_traces)
+      proof need_is_estimate(self, operation, history, minimum_traces, max_minimum)
       history.need(minimum_traces)
     } else {
       idle_need(tally.largest_trace)
     }
 
     operations.push(operation)
-    needs.push(need)
+    needs.push(need.capped(max_minimum))
   }
 
   Application { needs: TeamNeeds { weight: @weight, operations: needs }, operations }
