@@ -37,6 +37,7 @@ The first reply's rates are 0, since the plan doesn't know this instance yet. Th
 | `round_seconds` | how often instances report, and rates change | 1 to 600 | 10 |
 | `minimum_traces` | the traces that each operation should get in a round | 1 to 10,000 | 5 |
 | `reserve_percent` | the part of the budget that pays minimums before anything else | 0 to 100 | 20 |
+| `lines_per_team` | how many of a team's lines are counted in a round, at one for each operation of each instance | 1 to 2,000,000 | 250,000 |
 
 The file is read once. The exit code is 2 for a bad option or config, and 0 after SIGTERM.
 

@@ -6,7 +6,8 @@ import ./report { Count, TraceBytes }
 
 // The quotas are for each team, so that one can't crowd out another.
 pub const max_operations = 10_000
-pub const max_lines = 250_000
+
+pub type LineQuota = Int where 1 <= it <= 2_000_000
 
 // This is for one operation, and keeps the sum over a whole team within an Int.
 pub const max_total = 100_000_000_000_000
@@ -33,16 +34,21 @@ pub data Tally {
   instances: Set<Text> = Set(),
 }
 
-pub type Census { pub readonly tallies: Map<Operation, Tally> = Map(), lines: Size = 0 }
-  claim @tallies.size <= max_operations and @lines <= max_lines
+pub type Census {
+  pub readonly max_lines: LineQuota,
+  pub readonly tallies: Map<Operation, Tally> = Map(),
+  lines: Size = 0,
+}
+  claim @tallies.size <= max_operations and @lines <= @max_lines
   claim @lines == @tallies.values().sum(tally => tally.instances.size)
+  claim every method { @max_lines == old @max_lines }
 
 pub type Outcome = counted | repeat | over_quota
 
-pub fn Census.new() -> Census {
-  claim result.tallies.is_empty()
+pub fn Census.new(max_lines: LineQuota) -> Census {
+  claim result.tallies.is_empty() and result.max_lines == max_lines
 
-  Census {}
+  Census { max_lines }
 }
 
 pub fn Census.has(self, operation: Operation, instance: Str) -> Bool {
@@ -60,11 +66,11 @@ pub spec fn Census.largest_trace(self, operation: Operation) -> Int {
 pub fn Census.has_room(self, operation: Operation, count: Count) -> Bool {
   // The quotas in NOTES.md keep a line out, and nothing else does.
   claim result
-    == (@tallies.values().sum(tally => tally.instances.size) < 250_000
+    == (@tallies.values().sum(tally => tally.instances.size) < @max_lines
       and (@tallies.size < 10_000 or @tallies.has(operation))
       and @traffic(operation).bytes + count.requests * count.trace_bytes <= 100_000_000_000_000)
 
-  @lines < max_lines
+  @lines < @max_lines
     and (@tallies.size < max_operations or @tallies.has(operation))
     and count.requests * count.trace_bytes <= max_total - @traffic(operation).bytes
 }

@@ -7,7 +7,7 @@ fn count(requests: Requests, trace_bytes: TraceBytes = 100) -> Count {
 }
 
 test "instances add up, each with its own trace size" {
-  var census = Census()
+  var census = Census(250_000)
   expect census.add(operation("pay"), "a", count(10, 100)) == :counted
   expect census.add(operation("pay"), "b", count(2, 500)) == :counted
   expect census.add(operation("view"), "a", count(1)) == :counted
@@ -15,14 +15,14 @@ test "instances add up, each with its own trace size" {
 }
 
 test "the first count stands, even if a repeat differs" {
-  var census = Census()
+  var census = Census(250_000)
   _ = census.add(operation("pay"), "a", count(10))
   expect census.add(operation("pay"), "a", count(each(0, 10, 99))) == :repeat
   expect census.traffic(operation("pay")).requests == 10
 }
 
 test "the largest trace size comes from the counted lines alone" {
-  var census = Census()
+  var census = Census(250_000)
   _ = census.add(operation("pay"), "a", count(0, 5000))
   _ = census.add(operation("pay"), "b", count(0, 8000))
   _ = census.add(operation("pay"), "c", count(0, 100))
@@ -32,7 +32,7 @@ test "the largest trace size comes from the counted lines alone" {
 }
 
 test "a team at its quota of operations can still report those that it has" {
-  var census = Census()
+  var census = Census(250_000)
   for n in 0..max_operations {
     expect census.add(operation("{n}"), "a", count(1)) == :counted
   }
@@ -42,7 +42,8 @@ test "a team at its quota of operations can still report those that it has" {
 }
 
 test "a team has a quota of lines" {
-  var census = Census()
+  max_lines: LineQuota = each(1, 2, 250_000)
+  var census = Census(max_lines)
   for n in 0..max_lines {
     expect census.add(operation("pay"), "{n}", count(1)) == :counted
   }
@@ -52,7 +53,7 @@ test "a team has a quota of lines" {
 }
 
 test "a count that would take an operation past its largest total is refused" {
-  var census = Census()
+  var census = Census(250_000)
   expect census.add(operation("pay"), "a", count(1_000_000_000, 1_000_000_000)) == :over_quota
   expect census.add(operation("pay"), "a", count(1_000_000_000, 100_000)) == :counted
   expect census.add(operation("pay"), "b", count(1, 1)) == :over_quota

@@ -1,5 +1,6 @@
 // The operator's file, which has the budget and the teams.
 import json { Json }
+import ./census { LineQuota }
 import ./history { MinimumTraces }
 import ./plan { Budget }
 import ./report { Name }
@@ -17,6 +18,7 @@ pub data Config is Json {
   round_seconds: RoundSeconds = 10,
   minimum_traces: MinimumTraces = 5,
   reserve_percent: Percent = 20,
+  lines_per_team: LineQuota = 250_000,
 }
   where are_distinct(teams.map(team => team.name)), "two teams have the same name",
     are_distinct(teams.flat_map(team => copy team.services)), "a service is listed twice"

@@ -15,9 +15,15 @@ const two_teams = """
   ]}
   """
 
-fn with_server(scenario: fn()) {
-  scenarios.run(main, settings: arguments, files: [("config.json", two_teams)], scenario)
+fn with_quota(lines: Int) -> Text {
+  two_teams.replace(`"teams"`, "\"lines_per_team\": {lines}, \"teams\"")
 }
+
+fn with_config(config: Str, scenario: fn()) {
+  scenarios.run(main, settings: arguments, files: [("config.json", config)], scenario)
+}
+
+fn with_server(scenario: fn()) { with_config(two_teams, scenario) }
 
 // Sends a datagram, and returns the reply, which is empty if there was none.
 fn send(datagram: Str, client: Str = "client") -> Text {
@@ -131,6 +137,19 @@ test "a count that's over a quota gets no rate, and is logged once a round" {
   })
 }
 
+test "the config sets each team's quota of lines" {
+  (quota, expected) = each((2, "0\n0 c\n1 a\n1 b\n"), (3, "0\n1 a\n1 b\n1 c\n"))
+  with_config(with_quota(quota), () => {
+    for turn in 1..=3 {
+      round = next_round()
+      for sender in ["shop web-1", "search s-1", "shop web-1", "search s-1"] {
+        reply = rates(round, sender, "1 0 100 a\n1 0 100 b\n1 0 100 c")
+        if turn > 1 { expect reply == expected }
+      }
+    }
+  })
+}
+
 test "rounds are numbered from 1970, and end when the server said they would" {
   with_server(() => {
     round = next_round()
@@ -165,10 +184,14 @@ test "the server stops at once when it's told to" {
 }
 
 test "a bad config stops the server from starting, and says why" {
-  bad = two_teams.replace("search", "shop")
+  (bad, reason) = each(
+    (two_teams.replace("search", "shop"), "a service is listed twice"),
+    (with_quota(0), "lines_per_team"),
+    (with_quota(2_000_001), "lines_per_team"),
+  )
   scenarios.run(main, autostart: false, files: [("config.json", bad)], () => {
     since = checkpoint()
     _ = scenarios.run_command(arguments.join(" "))
-    expect since.exit_codes() == [2] and since.was_logged("a service is listed twice")
+    expect since.exit_codes() == [2] and since.was_logged(reason)
   })
 }

@@ -21,11 +21,12 @@ pub type Sampler {
   pub readonly grants: Grants,
 }
   claim every _, position in @team_positions { position < @teams.size }
-  // The budget, the minimum and the teams are always the config's.
+  // The budget, the minimum, the teams and their quota of lines are always the config's.
   claim @grants.budget == @config.budget() and @minimum_traces == @config.minimum_traces
   claim @config.has_positions(@team_positions)
   claim @teams.size == @config.teams.size
     and every at, team in @teams { team.weight == @config.teams[at].weight }
+  claim every team in @teams { team.open.max_lines == @config.lines_per_team }
   claim every method { identical(@config, old @config) }
   // The plan was made from what every team reported, up to the round before this one.
   claim @grants.applications.size == @teams.size and every at, team in @teams {
@@ -57,7 +58,7 @@ pub fn Sampler.new(config: Config) -> Sampler {
     team.open.tallies.is_empty() and every round: Round { not team.past.has(round) }
   }
 
-  teams = config.teams.map(team => Team(team.weight))
+  teams = config.teams.map(team => Team(team.weight, config.lines_per_team))
   budget = config.budget()
   applications = teams.map(team => team.application(config.minimum_traces, budget.max_minimum()))
   Sampler {

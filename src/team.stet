@@ -1,5 +1,5 @@
 // What the server knows about one team's traffic.
-import ./census { Census, Operation, Traffic }
+import ./census { Census, LineQuota, Operation, Traffic }
 import ./grants { Application }
 import ./history { History, MinimumTraces, Sample, idle_need }
 import ./plan { Need, TeamNeeds }
@@ -11,12 +11,13 @@ import ./shares { Bytes, Weight }
 // from. Only proofs have `past`, which is every census that has been closed, by its round.
 pub type Team {
   pub readonly weight: Weight,
-  pub readonly open: Census = Census(),
-  pub readonly closed: Census = Census(),
+  pub readonly open: Census,
+  pub readonly closed: Census,
   pub readonly histories: Map<Operation, History> = Map(),
   pub readonly past: ProofOnly<SpecMap<Round, Census>> = proof_only(SpecMap<Round, Census>()),
   pub readonly last_closed: ProofOnly<Int> = proof_only(-1),
 }
+  claim every method { @open.max_lines == old @open.max_lines }
   // `closed` is the latest census in the past.
   claim if Round.of(@last_closed) is some(round) {
     @past.get(round) is some(census) and identical(census, @closed)
@@ -53,11 +54,12 @@ pub spec fn Team.saw(self, operation: Operation, sample: Sample) -> Bool {
 
 spec fn Team.is_recent(self, sample: Sample) -> Bool { @last_closed - sample.round < 6 }
 
-pub fn Team.new(weight: Weight) -> Team {
+pub fn Team.new(weight: Weight, max_lines: LineQuota) -> Team {
   claim result.weight == weight and result.open.tallies.is_empty()
+  claim result.open.max_lines == max_lines
   claim every round: Round { not result.past.has(round) }
 
-  Team { weight }
+  Team { weight, open: Census(max_lines), closed: Census(max_lines) }
 }
 
 // True if `after` is `before` with the report counted, and nothing else.
@@ -138,7 +140,7 @@ pub fn Team.close(edit self, round: Round) {
       }
   }
 
-  @closed = replace(edit @open, Census())
+  @closed = replace(edit @open, Census(@open.max_lines))
   @past = proof_only(@past.with_entry(round, @closed))
   @last_closed = proof_only(round)
   for operation, tally in @closed.tallies {
@@ -181,6 +183,7 @@ spec fn is_updated(after: History?, before: History?, round: Round, traffic: Tra
 // True if this is `before` after going from round `from` to round `to`, with no reports between.
 pub spec fn Team.has_moved_on(self, before: Team, from: Round, to: Round) -> Bool {
   @open.tallies.is_empty()
+    and @open.max_lines == before.open.max_lines
     and @weight == before.weight
     and @last_closed == to - 1
     and (if to == from + 1 { identical(@closed, before.open) } else { @closed.tallies.is_empty() })
