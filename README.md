@@ -41,6 +41,10 @@ The first reply's rates are 0, since the plan doesn't know this instance yet. Th
 
 The file is read once. The exit code is 2 for a bad option or config, and 0 after SIGTERM.
 
+A line that's over a quota (NOTES.md) isn't counted, and earns no rate. In each round, the log has one line for each team that this happens to. If the team's instances times their operations come to more than `lines_per_team`, raise it.
+
+    team payments is over a quota, starting with a line from checkout
+
 ## How the budget is divided
 
 1. An operation's **demand** is the bytes that recording all of its requests would have taken, in the busiest of its last six rounds. If it was idle in all six, or has never been called, its demand is one trace.

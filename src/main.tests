@@ -137,15 +137,35 @@ test "a count that's over a quota gets no rate, and is logged once a round" {
   })
 }
 
-test "the config sets each team's quota of lines" {
+const both_warnings: List<Text> = [
+  "team payments is over a quota, starting with a line from shop",
+  "team discovery is over a quota, starting with a line from search",
+]
+
+test "teams that go over a quota at once are each logged once" {
+  with_config(with_quota(2), () => {
+    round = next_round()
+    since = checkpoint()
+    _ = simulate(only: [], () => tasks.map_index(6, n => {
+      rates(round, "{["shop", "search"][n % 2]} node-{n}", orders, client: "client-{n}")
+    }))
+
+    expect since.log_lines().sorted() == both_warnings.sorted()
+  })
+}
+
+test "the config sets each team's quota of lines, and each team that's over it is logged" {
   (quota, expected) = each((2, "0\n0 c\n1 a\n1 b\n"), (3, "0\n1 a\n1 b\n1 c\n"))
   with_config(with_quota(quota), () => {
     for turn in 1..=3 {
       round = next_round()
+      since = checkpoint()
       for sender in ["shop web-1", "search s-1", "shop web-1", "search s-1"] {
         reply = rates(round, sender, "1 0 100 a\n1 0 100 b\n1 0 100 c")
         if turn > 1 { expect reply == expected }
       }
+
+      expect since.log_lines() == if quota == 2 { both_warnings } else { [] }
     }
   })
 }

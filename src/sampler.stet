@@ -7,9 +7,9 @@ import ./census { Operation }
 import ./config { Config }
 import ./grants { Grants, Rate, full_rate }
 import ./history { MinimumTraces, Sample }
-import ./report { Report }
+import ./report { Name, Report }
 import ./rounds { Round }
-import ./team { Team, is_counted }
+import ./team { Team, has_every_line, is_counted }
 
 // Only proofs have `config`, which it was started with.
 pub type Sampler {
@@ -24,8 +24,9 @@ pub type Sampler {
   // The budget, the minimum, the teams and their quota of lines are always the config's.
   claim @grants.budget == @config.budget() and @minimum_traces == @config.minimum_traces
   claim @config.has_positions(@team_positions)
-  claim @teams.size == @config.teams.size
-    and every at, team in @teams { team.weight == @config.teams[at].weight }
+  claim @teams.size == @config.teams.size and every at, team in @teams {
+    team.name == @config.teams[at].name and team.weight == @config.teams[at].weight
+  }
   claim every team in @teams { team.open.max_lines == @config.lines_per_team }
   claim every method { identical(@config, old @config) }
   // The plan was made from what every team reported, up to the round before this one.
@@ -46,8 +47,9 @@ pub type Refusal = unknown_service | wrong_round
 
 pub data OperationRate { name: Text, rate: Rate }
 
-// `rates` has one for each of the report's operations.
-pub data Answer { rates: List<OperationRate>, lines_over_quota: Size }
+// `rates` has one for each of the report's operations, and `team` is the one that lists its
+// service.
+pub data Answer { rates: List<OperationRate>, team: Name, lines_over_quota: Size }
 
 pub fn Sampler.new(config: Config) -> Sampler {
   claim result.grants.budget == config.budget()
@@ -58,7 +60,7 @@ pub fn Sampler.new(config: Config) -> Sampler {
     team.open.tallies.is_empty() and every round: Round { not team.past.has(round) }
   }
 
-  teams = config.teams.map(team => Team(team.weight, config.lines_per_team))
+  teams = config.teams.map(team => Team(team.name, team.weight, config.lines_per_team))
   budget = config.budget()
   applications = teams.map(team => team.application(config.minimum_traces, budget.max_minimum()))
   Sampler {
@@ -158,6 +160,13 @@ pub fn Sampler.submit(edit self, report: Report) -> Answer fails Refusal {
   // Each of its operations is answered, with exactly the rate that this instance is due.
   claim if succeeds { @answers(report, result.rates) }
 
+  // The answer names the service's own team, and says whether any line was refused.
+  claim if succeeds {
+    @team_positions.get(report.service) is some(at)
+      and result.team == @config.teams[at].name
+      and (result.lines_over_quota == 0) == has_every_line(@teams[at].open, report)
+  }
+
   position = @team_positions.get(report.service) else fail :unknown_service
   if report.round != @round - 1 { fail :wrong_round }
 
@@ -168,7 +177,7 @@ pub fn Sampler.submit(edit self, report: Report) -> Answer fails Refusal {
     OperationRate { name, rate: rate_for(@grants, team, operation, report.instance) }
   })
 
-  Answer { rates, lines_over_quota }
+  Answer { rates, team: team.name, lines_over_quota }
 }
 
 // These two put the modules' claims together, and say what they mean for one operation.

@@ -5,7 +5,8 @@ import ./report
 import ./rounds { Round, RoundTime }
 import ./sampler { OperationRate, Sampler }
 
-pub type Server { sampler: Sampler, last_warned: Round? = none }
+// `last_warned` has the last round in which each team was logged as over a quota.
+pub type Server { sampler: Sampler, last_warned: Map<Text, Round> = Map() }
 
 pub fn Server.new(config: Config) -> Server { Server { sampler: Sampler(config) } }
 
@@ -43,10 +44,10 @@ pub fn Server.answer(edit self, datagram: [u8], time: RoundTime) -> Text? {
     }
   }
 
-  // Once a round is enough, and a flood of reports mustn't become a flood of log lines.
-  if answer.lines_over_quota > 0 and @last_warned != time.round {
-    @last_warned = time.round
-    Log.line("{request.service} is over its team's quota, so some of its lines weren't counted")
+  // Each team is logged once a round, since a flood of reports mustn't become a flood of log lines.
+  if answer.lines_over_quota > 0 and @last_warned.get(answer.team) != time.round {
+    @last_warned[answer.team] = time.round
+    Log.line("team {answer.team} is over a quota, starting with a line from {request.service}")
   }
 
   reply.rates(request.id, time, answer.rates)

@@ -42,13 +42,62 @@ test "a damaged report is survived, and gets no large reply" (changes: List<(u8,
   expect server.answer("report 0 s a 1", at_round(2)) == "rates 0 2 600000 600000 0\n"
 }
 
-// The rest of these tests run a fleet, which sees only the text of the replies.
-const billion = 1_000_000_000
 const team_services: List<List<Text>> = [["shop", "billing"], ["search"], ["mail"]]
 
 type Service = shop | billing | search | mail
 type Instance = a | b | c
 type Few = Int where 1 <= it <= 7
+
+fn three_teams(weights: [Weight; 3]) -> List<TeamConfig> {
+  List.filled_by(3, at => {
+    services = team_services[at].map(name => report.Name(name))
+    TeamConfig { name: "team-{at}", weight: weights[at], services }
+  })
+}
+
+const too_large: List<Text> = ["1000000000 0 1000000000 upload"]
+
+// `lines` has that many operations, and `too_large` one that's over the quota of bytes.
+type QuotaStep = lines(Service, Instance, Few) | too_large(Service) | next_round
+
+test "the log has each team's first refusal in a round, whatever other teams send" (
+  quota: Few,
+  steps: List<QuotaStep>,
+) {
+  var server = Server(Config { ..tiny, teams: three_teams([1, 1, 1]), lines_per_team: quota })
+  var round: Round = 1, expected = List<Text>()
+  var counted = List.filled(3, Set<Text>()), was_logged = [false; 3]
+  for step in steps {
+    (service, instance, lines) = match step {
+      :lines(service, instance, count) =>
+        (service, instance, List.filled_by(count, n => "1 0 9 {n}"))
+      :too_large(service) => (service, Instance.a, copy too_large)
+      :next_round => {
+        round += 1
+        counted = List.filled(3, Set<Text>())
+        was_logged = [false; 3]
+        continue
+      }
+    }
+
+    team = team_services.find_where(services => services.has(service.name)) else never
+    for line in lines {
+      key = "{service.name} {instance.name} {line}"
+      if step is :lines(..) and (counted[team].has(key) or counted[team].size < quota) {
+        counted[team].add(key)
+      } else if not replace(edit was_logged[team], true) {
+        expected.push("team team-{team} is over a quota, starting with a line from {service.name}")
+      }
+    }
+
+    header = "report 0 {service.name} {instance.name} {round - 1}"
+    _ = server.answer("{header}\n{lines.join("\n")}", at_round(round))
+    expect Log.line.calls.map(call => call.args.s.unquoted()) == expected
+  }
+}
+
+// The rest of these tests run a fleet, which sees only the text of the replies.
+const billion = 1_000_000_000
 
 // The budget is `digit` followed by `zeros`, so it runs from scarce to plentiful.
 data Setup { digit: Few, zeros: Few, weights: [Weight; 3], reserve: Percent, minimum_traces: Few }
@@ -76,10 +125,7 @@ fn Fleet.new(setup: Setup) -> Fleet {
     round_seconds: 1,
     minimum_traces: setup.minimum_traces,
     reserve_percent: setup.reserve,
-    teams: List.filled_by(3, at => {
-      services = team_services[at].map(name => report.Name(name))
-      TeamConfig { name: "team-{at}", weight: setup.weights[at], services }
-    }),
+    teams: three_teams(setup.weights),
   }
 
   Fleet { config, server: Server(config) }

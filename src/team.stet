@@ -3,13 +3,14 @@ import ./census { Census, LineQuota, Operation, Traffic }
 import ./grants { Application }
 import ./history { History, MinimumTraces, Sample, idle_need }
 import ./plan { Need, TeamNeeds }
-import ./report { Report }
+import ./report { Name, Report }
 import ./rounds { Round }
 import ./shares { Bytes, Weight }
 
 // `open` has this round's reports so far. `closed` has the last round's, which the plan was made
 // from. Only proofs have `past`, which is every census that has been closed, by its round.
 pub type Team {
+  pub readonly name: Name,
   pub readonly weight: Weight,
   pub readonly open: Census,
   pub readonly closed: Census,
@@ -17,7 +18,9 @@ pub type Team {
   pub readonly past: ProofOnly<SpecMap<Round, Census>> = proof_only(SpecMap<Round, Census>()),
   pub readonly last_closed: ProofOnly<Int> = proof_only(-1),
 }
-  claim every method { @open.max_lines == old @open.max_lines }
+  claim every method {
+    @name == old @name and @open.max_lines == old @open.max_lines
+  }
   // `closed` is the latest census in the past.
   claim if Round.of(@last_closed) is some(round) {
     @past.get(round) is some(census) and identical(census, @closed)
@@ -54,12 +57,12 @@ pub spec fn Team.saw(self, operation: Operation, sample: Sample) -> Bool {
 
 spec fn Team.is_recent(self, sample: Sample) -> Bool { @last_closed - sample.round < 6 }
 
-pub fn Team.new(weight: Weight, max_lines: LineQuota) -> Team {
+pub fn Team.new(take name: Name, weight: Weight, max_lines: LineQuota) -> Team {
   claim result.weight == weight and result.open.tallies.is_empty()
-  claim result.open.max_lines == max_lines
+  claim result.name == name and result.open.max_lines == max_lines
   claim every round: Round { not result.past.has(round) }
 
-  Team { weight, open: Census(max_lines), closed: Census(max_lines) }
+  Team { name, weight, open: Census(max_lines), closed: Census(max_lines) }
 }
 
 // True if `after` is `before` with the report counted, and nothing else.
@@ -81,6 +84,13 @@ spec fn is_counted_for(
       or (after.agrees_on(operation, before) and not after.has_room(operation, count))
   } else {
     after.agrees_on(operation, before)
+  }
+}
+
+// True if none of the report's lines was refused, whether it was counted now or earlier.
+pub spec fn has_every_line(census: Census, report: Report) -> Bool {
+  every name, _ in report.counts {
+    census.has(Operation { service: report.service, name }, report.instance)
   }
 }
 
@@ -106,6 +116,7 @@ pub fn Team.count(edit self, report: Report) -> Size {
 
   claim is_counted(report, old @open, @open)
   claim @differs_only_in_open(old self)
+  claim (result == 0) == has_every_line(@open, report)
 
   var over_quota: Size = 0
   for name, count in report.counts {
@@ -184,6 +195,7 @@ spec fn is_updated(after: History?, before: History?, round: Round, traffic: Tra
 pub spec fn Team.has_moved_on(self, before: Team, from: Round, to: Round) -> Bool {
   @open.tallies.is_empty()
     and @open.max_lines == before.open.max_lines
+    and @name == before.name
     and @weight == before.weight
     and @last_closed == to - 1
     and (if to == from + 1 { identical(@closed, before.open) } else { @closed.tallies.is_empty() })
