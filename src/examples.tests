@@ -82,3 +82,9 @@ test "the cap holds for idle and never-called operations too" {
   // The minimums are 5,000 and 100,000 bytes, and each gets half of the other 895,000.
   expect send(edit server, 9, lines) == "0\n0.022625 POST /orders\n0.5475 POST /export\n"
 }
+
+test "when a team can't pay its minimums, large ones don't crowd out a small one" {
+  large = List.filled_by(10, n => "\n1 0 100000 b{n}").join("")
+  expect second_reply("1 0 500 a{large}")
+    == "0\n{List.filled_by(10, n => "0.9995 b{n}\n").join("")}1 a\n"
+}

@@ -1,6 +1,6 @@
 // Turns a plan's bytes into sampling rates.
 import ./census { Operation }
-import ./plan { Budget, TeamNeeds }
+import ./plan { Budget, TeamNeeds, shares_minimums_fairly }
 import ./shares { Bytes, Supply }
 
 // A rate is in billionths.
@@ -78,6 +78,10 @@ pub type Grants {
         and needs.minimum() > room
         and bytes.sum() >= room
         and every at, need in needs.operations { bytes[at] <= need.minimum })
+  }
+  // One whose minimum is cut still has its part of its team's bytes by weight.
+  claim every application in @applications {
+    shares_minimums_fairly(application.needs.operations, @bytes_for(application))
   }
   // No minimum is cut while a team borrows bytes for anything but minimums.
   claim every application in @applications {

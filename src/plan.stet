@@ -28,6 +28,14 @@ pub spec fn TeamNeeds.demand(self) -> Int { @operations.sum(need => need.demand)
 
 pub spec fn TeamNeeds.minimum(self) -> Int { @operations.sum(need => need.minimum) }
 
+// True if each operation has its minimum, or its part of the team's bytes by weight if that's less.
+pub spec fn shares_minimums_fairly(needs: [Need], allotted: [Supply]) -> Bool {
+  total_weight = needs.sum(need => need.weight)
+  allotted.size == needs.size and every at, need in needs {
+    allotted[at] >= min(need.minimum, part_by_weight(allotted.sum(), need.weight, total_weight))
+  }
+}
+
 // The bytes that a team can count on, if it can use them.
 pub spec fn Budget.guaranteed_share(self, weight: Int, total_weight: Int) -> Int {
   part_by_weight(@bytes - @reserve, weight, total_weight)
@@ -100,6 +108,12 @@ fn split_among_operations(bytes: Supply, needs: [Need]) -> List<Supply> {
     every at, need in needs { result[at] <= need.minimum }
   }
 
+  // When the minimums can't all be paid, large ones can't crowd out a small one.
+  claim every at, need in needs {
+    part = part_by_weight(bytes, need.weight, needs.sum(each => each.weight))
+    result[at] >= min(need.minimum, part)
+  }
+
   shares.top_up(shares.divide(bytes, minimums(needs)), demands(needs), bytes)
 }
 
@@ -139,7 +153,10 @@ pub fn allot(budget: Budget, teams: [TeamNeeds]) -> List<List<Supply>> {
         and every at, need in team.operations { result[t][at] <= need.minimum })
   }
 
-  // Nor does one go short while any team has more than its minimums and its guaranteed share.
+  // Even then, it gets its part of its team's bytes by weight.
+  claim every t, team in teams { shares_minimums_fairly(team.operations, result[t]) }
+
+  // No operation goes short while any team has more than its minimums and its guaranteed share.
   claim every t, team in teams {
     (every at, need in team.operations { result[t][at] >= need.minimum })
       or every o, other in teams {

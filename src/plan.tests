@@ -73,6 +73,12 @@ test "minimums are cut when even the whole budget can't pay them" {
   expect allot(tiny, [team(1, [need(10), need(10), need(2)])]) == [[5, 5, 2]]
 }
 
+test "minimums that can't all be paid are cut by weight, and not by size" {
+  large = Need { minimum: 2000, demand: 9000, weight: 1 }
+  needs = [Need { ..large, weight: 2 }, large, Need { ..large, minimum: 900 }]
+  expect split_among_operations(2000, needs) == [1000, 500, 500]
+}
+
 test "the cap on a minimum is a tenth of the budget, rounded up" {
   (bytes, cap) = each((0, 0), (1, 1), (10, 1), (11, 2), (1000, 100))
   expect Budget { bytes, reserve: 0 }.max_minimum() == cap
