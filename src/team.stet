@@ -128,6 +128,11 @@ pub fn Team.count(edit self, report: Report) -> Size {
       }
     }
 
+    invariant (over_quota == 0) == every done, _ in report.counts {
+      _rest.has(done)
+        or @open.has(Operation { service: report.service, name: done }, report.instance)
+    }
+
     operation = Operation { service: report.service, name }
     if @open.add(operation, report.instance, count) is :over_quota { over_quota += 1 }
   }
