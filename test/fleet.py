@@ -120,15 +120,16 @@ def check_fleet(connection):
     assert rates["shop"]["POST /refunds"] == 1
 
 
-def main():
+def with_server(check, **settings):
+    """Calls `check` with a connection to a new server, and returns the lines of its log."""
     teams = [{"name": name, "weight": w, "services": [name]} for name, w in WEIGHTS.items()]
     config = {"bytes_per_second": BYTES_PER_SECOND, "round_seconds": ROUND_SECONDS, "teams": teams}
     with open("config.json", "w") as file:
-        json.dump(config, file)
+        json.dump(config | settings, file)
 
     port = int(os.environ["PORT"])
     command = [os.environ["PROGRAM"], "--listen", f"127.0.0.1:{port}", "--config", "config.json"]
-    server = subprocess.Popen(command, stdout=subprocess.PIPE)
+    server = subprocess.Popen(command, stdout=subprocess.PIPE, stderr=subprocess.PIPE)
     try:
         assert server.stdout.readline().startswith(b"listening on")
         with socket.socket(socket.AF_INET, socket.SOCK_DGRAM) as connection:
@@ -136,11 +137,15 @@ def main():
             connection.settimeout(1)
             connection.send(b"")
             connection.send(b"\n" * LARGEST_DATAGRAM)
-            check_fleet(connection)
+            check(connection)
         server.terminate()
         assert server.wait(10) == 0
     finally:
         server.kill()
+        log = server.stderr.read().decode()
+        print(log, end="")
+    return log.splitlines()
 
 
-main()
+if __name__ == "__main__":
+    with_server(check_fleet)
