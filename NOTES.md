@@ -1,7 +1,8 @@
 # Notes
 
 ## Open questions
-None.
+- **Should never-called operations have a limit together?** Each has a minimum, and the cap is for one operation, so many of them can take nearly all of a team's bytes, and the unused allowance, for traces that are never recorded. With example.json, 300 lines of `0 0 5000` take a busy operation beside them from rate 0.05 to 0.00017, and one line of `0 0 1000000000` takes it to 0.023. Other teams keep their guaranteed shares.
+- **Is a line a repeat if the first one was refused?** A refused line isn't remembered, since that would take memory beyond the quotas. Sending it again unchanged, or with a larger size, is refused again. But if it was over the 10^14 bytes, a smaller line from that instance is counted as its first, and so adds demand.
 
 ## Rules that must always hold
 1. Allotted bytes never add up to more than the budget, whatever sizes are reported, and no round has rates from two plans.

@@ -50,7 +50,7 @@ A line that's over a quota (NOTES.md) isn't counted, and earns no rate. In each 
 1. An operation's **demand** is the bytes that recording all of its requests would have taken, in the busiest of its last six rounds. If it was idle in all six, or has never been called, its demand is one trace.
 2. Its **minimum** is `minimum_traces` traces, or its whole demand if that's less, and at most a tenth of the round's budget, rounded up. Minimums are paid from the reserve. If they don't all fit, teams divide the reserve by weight.
 3. A team's **guaranteed share** is its part, by weight, of the budget outside the reserve. What it can't use pays any minimums that are still short, and then goes to the others by weight.
-4. A team pays its operations' minimums first, out of all that it gets, and divides the rest among them by weight. An operation's weight is 1, plus 1 for each whole percent of its requests that failed in its worst recent round, up to 10.
+4. A team pays its operations' minimums first, out of all that it gets, and divides the rest among them by weight. If it can't pay them all, it divides its bytes among the minimums by weight. An operation's weight is 1, plus 1 for each whole percent of its requests that failed in its worst recent round, up to 10.
 5. An operation's **rate** is its bytes over its demand, rounded down to nine places.
 
 The budget limits what's allotted for the estimated demand. If traffic jumps, more is recorded until the rates follow, three rounds later.
@@ -81,16 +81,16 @@ A datagram that doesn't begin with `report ID` gets no reply.
 
 A reply is at most 1,200 bytes. `DEFAULT` is for the operations **of that report** which didn't fit, and is the lowest of their rates. To get their exact rates, send their lines again in a smaller report. An operation that the instance didn't report has rate 0.
 
-An instance should report at a random point in the first half of each round, list every operation even if its count is 0, and send again until it gets a reply. **Give a realistic `TRACE_BYTES` with a count of 0.** Until the server has seen a call, it sets aside one trace of the largest size that any instance gave. If the reply leaves operations out, it should send those lines again until each is listed, since the default can be far too low. It can split its lines over any number of reports. Only its first line about an operation counts in each round, so repeats are always safe.
+An instance should report at a random point in the first half of each round, list every operation even if its count is 0, and send again until it gets a reply. **Give a realistic `TRACE_BYTES` with a count of 0.** Until the server has seen a call, it sets aside one trace of the largest size that any instance gave. If the reply leaves operations out, it should send those lines again until each is listed, since the default can be far too low. It can split its lines over any number of reports. Once a line is counted, the instance's later ones about that operation are ignored for the round, so repeats are always safe.
 
 ## What's proved, and what's tested
 
 The proofs run from a report that has been read to the text of its reply. They hold for every config, and after any series of reports and rounds:
-- **Counting.** An instance's first line about an operation in a round counts exactly once, for the team that lists its service, unless it's over a quota. A repeated line adds nothing. A report is accepted in only one round, and that round never comes back or gets a second plan.
-- **Demand.** A plan has just the operations that were reported in the last round, and that the server remembers being called. Each one's demand is what was counted in the busiest of the last six rounds, and its minimum is `minimum_traces` of that round's traces, or all of them if there were fewer. If it was idle in all six, both are one trace, of the average size in its last round with a call.
+- **Counting.** An instance's first line about an operation in a round counts exactly once, for the team that lists its service, unless it's over a quota. The quota of lines is the config's, and no report changes another team's counts. Once a line is counted, a repeat adds nothing, even if it gives a larger size. A report is accepted in only one round, and that round never comes back or gets a second plan.
+- **Demand.** A plan has just the operations that were counted in the last round. Each one's demand is what was counted in the busiest of the last six rounds, and its minimum is `minimum_traces` of that round's traces, or all of them if there were fewer. If it was idle in all six, both are one trace, of the average size in its last round with a call. If the server remembers no call, both are one trace of the largest size that was counted in the last round. In each case, the minimum is then capped at a tenth of the budget, rounded up.
 - **The budget.** A plan's bytes never add up to more than the budget, and none are left over while there's demand for them. No operation's are more than its demand, and its rate is the highest that fits in them at that demand.
 - **Guaranteed shares.** Each team gets its own if it can use it, whatever the others ask for.
-- **Minimums.** An operation is allotted its minimum if all minimums fit in the reserve, or if its own team's fit in that team's part of the reserve and guaranteed share together. If one is cut, its team got at least that much, none of the team's operations got more than a minimum, and no team got more than its minimums plus its guaranteed share. While its team's minimums fit, an operation with at most `minimum_traces` requests in each recent round has rate 1 in the plan.
+- **Minimums.** An operation is allotted its minimum if all minimums fit in the reserve, or if its own team's fit in that team's part of the reserve and guaranteed share together. If one is cut, its team got at least that much, none of the team's operations got more than a minimum, and no team got more than its minimums plus its guaranteed share. An operation always gets its minimum, or its part of its team's bytes by weight if that's less. While its team's minimums fit, an operation with at most `minimum_traces` requests in each recent round, or none at all, has rate 1 in the plan if its demand is within the cap.
 - **Replies.** A known service's report about the last round is always answered with rates. A listed rate is exactly the plan's if that instance was counted for the operation in the round before, and otherwise 0. The default is no higher than any rate that it stands for. It may be lower, so an operation that's left out of a reply can record less than its minimum unless its line is sent again.
 - **Bad input.** No datagram makes the code that answers it panic, and no reply is over 1,200 bytes.
 
@@ -99,9 +99,10 @@ Only tested:
 - Reading reports and the config, and the choice of what to leave out of a reply.
 - The weight for errors, and that shares beyond the guaranteed ones follow the weights. The division is compared with dealing out bytes one at a time.
 - That an idle operation is forgotten after exactly six unreported rounds.
+- That the log has one line in a round for each team that's over a quota, whatever other teams send.
 - That a reply is at most three times the size of its request.
 - Keeping time, and that a restart gives out no bytes for a round that was already planned.
-- The largest sizes, in test/fleet.py. A team at its quotas (NOTES.md) takes about 55 MB, and 25 ms to plan.
+- The largest sizes, in test/fleet.py and test/line_quota.py. Measured by hand, a team that fills the default quotas (NOTES.md) in every round takes about 85 MB, and 10 ms to plan. At 2,000,000 lines, it takes about 530 MB and 55 ms.
 
 ## The source
 
