@@ -1,8 +1,7 @@
 # Notes
 
 ## Open questions
-- **Should never-called operations have a limit together?** Each has a minimum, and the cap is for one operation, so many of them can take nearly all of a team's bytes, and the unused allowance, for traces that are never recorded. With example.json, 300 lines of `0 0 5000` take a busy operation beside them from rate 0.05 to 0.00017, and one line of `0 0 1000000000` takes it to 0.023. Other teams keep their guaranteed shares.
-- **Is a line a repeat if the first one was refused?** A refused line isn't remembered, since that would take memory beyond the quotas. Sending it again unchanged, or with a larger size, is refused again. But if it was over the 10^14 bytes, a smaller line from that instance is counted as its first, and so adds demand.
+- **Do traces that are still running count against a limit?** An instance stops once its *recorded* bytes are over the limit. If it counts a trace only when it ends, all those that are running by then go over too, and not just one. So README.md tells instances to count a trace as it starts, and says that the promise depends on that.
 
 ## Rules that must always hold
 1. Allotted bytes never add up to more than the budget, whatever sizes are reported, and no round has rates from two plans.
@@ -13,21 +12,31 @@
 6. No reply lets an operation record more than it was allotted, even by the default rate.
 7. No datagram stops the server, or turns it into a flood against someone else.
 8. One team's going over a quota never changes what's counted or logged for another.
+9. The limits given for one round, over all instances and operations, never add up to more than the budget, whatever is sent or sent again.
+10. No default is higher than a rate or a limit that it stands for.
+11. An instance's exact limit covers its counted line's bytes at its rate, rounded down, so steady traffic isn't cut short.
 
 ## Other rules
-- Nobody signs in. Anyone who can reach the port can report as any service in the config. That can change the rates of the service's team, and use up what other teams would have borrowed, but it can't touch their guaranteed shares.
+- Nobody signs in. Anyone who can reach the port can report as any service in the config. That can change the rates and limits of the service's team, and use up what other teams would have borrowed or had as headroom, but it can't touch their guaranteed shares.
 - Minimums come before guaranteed shares only up to the reserve, and always before borrowing.
 - The cap on a minimum holds for idle and never-called operations too, and leaves demand as it is. So a rare operation is promised rate 1 only while its demand is within the cap.
 - Errors give an operation more weight only inside its own team. They never move bytes between teams.
-- A reply is one datagram with one safe default, and instances send left-out lines again.
+- A reply is one datagram with safe defaults, and instances send left-out lines again.
 - An instance gets a rate above 0 only for an operation that it also reported in the round before, since the plan has no bytes for traffic that it didn't count. So a new instance, or one whose report was lost, goes without for a round more, and a restart of the server stops recording for a round or two.
 - An instance whose name lasts only a round records nothing, though its traffic is allotted bytes.
 - An operation that nobody reported in the last round is allotted nothing. After six such rounds it's forgotten, and counts as never called.
 - An idle operation's one trace has the average size of the last round in which it was called.
 - An operation that was counted in the last round, and of which the server remembers no call, is planned like an idle one: its demand is one trace, and its weight is 1. That trace's size is the largest `TRACE_BYTES` among its counted lines of that round. A restart forgets every call.
+- Never-called operations have no joint cap. Each has its own minimum, however many there are.
 - In each round, a team can report 10,000 operations and `lines_per_team` lines, and an operation can have 10^14 bytes. A later line isn't counted, so it earns no rate, and the reply doesn't say why.
+- A refused line isn't remembered, so a later one from that instance can count as its first, and isn't a repeat.
+- `metered` is counted, refused and logged just as `report` is. A line that's counted under either word makes later ones repeats under both, and earns a limit.
+- A limit is the line's part of its operation's allotted bytes, by `REQUESTS` times `TRACE_BYTES` (or equally, if no line had requests), plus headroom. It comes from the line that was counted in the round before, and without one it's 0.
+- Headroom is the unallotted bytes, divided by weight among the teams that had a line counted, and then equally among each team's lines. It isn't an allotment and changes no rate. A limit only stops what a rate would have recorded, so rule 6, which is about rates at the estimated demand, holds as before.
+- Each division behind a limit rounds down, and the odd bytes go to nobody.
 - The log has exactly one line in a round for each team that had a line refused, for any quota. It names the team, and the service of the first refused line.
-- A crowded reply leaves out the operations that lose the least rate by getting the default. One that's cut to 0 counts as losing a rate of 1.
+- A crowded `rates` reply leaves out the operations that lose the least rate by getting the default. One that's cut to 0 counts as losing a rate of 1.
+- A `limits` reply goes largest limit first, with ties in the request's order, and lists as many as fit in 1,200 bytes and three times the request's size. A line that's sent alone is always listed. The defaults are the lowest rate and the lowest limit that were left out, or `0 0` if none was.
 - A share is rounded down to a whole byte. Spare bytes that don't divide evenly go to the team that's first in the config, or the operation that was reported first, up to one for each unit of its weight.
 - An instance changes to its next rates late by as long as the reply took, so its old ones overlap the next plan by that much. For a round's first reply, that includes making the plan.
 - A round's number is the Unix time over the round's length. The server reads the date only at its start, so setting its clock changes nothing until it restarts.
