@@ -28,19 +28,21 @@ pub spec fn Traffic.is_sum_of(self, before: Traffic, count: Count) -> Bool {
 }
 
 // `largest_trace` is the largest size that a counted line gave, even one with no requests.
+// `instances` has each counted line's part of `traffic.bytes`.
 pub data Tally {
   traffic: Traffic = Traffic {},
   largest_trace: TraceBytes = 1,
-  instances: Set<Text> = Set(),
+  instances: Map<Text, Total> = Map(),
 }
 
 pub type Census {
   pub readonly max_lines: LineQuota,
   pub readonly tallies: Map<Operation, Tally> = Map(),
-  lines: Size = 0,
+  pub readonly lines: Size = 0,
 }
   claim @tallies.size <= max_operations and @lines <= @max_lines
   claim @lines == @tallies.values().sum(tally => tally.instances.size)
+  claim every _, tally in @tallies { tally.traffic.bytes == tally.instances.values().sum() }
   claim every method { @max_lines == old @max_lines }
 
 pub type Outcome = counted | repeat | over_quota
@@ -57,6 +59,11 @@ pub fn Census.has(self, operation: Operation, instance: Str) -> Bool {
 
 pub fn Census.traffic(self, operation: Operation) -> Traffic {
   @tallies.get(operation)?.traffic else Traffic {}
+}
+
+// What it would take to record all of an instance's counted line, or none if it has no such line.
+pub spec fn Census.line_bytes(self, operation: Operation, instance: Str) -> Total? {
+  (try @tallies.get(operation)).instances.get(instance)
 }
 
 pub spec fn Census.largest_trace(self, operation: Operation) -> Int {
@@ -91,8 +98,10 @@ pub spec fn Census.adds_line(
   @traffic(operation).is_sum_of(before.traffic(operation), count)
     and @largest_trace(operation) == max(before.largest_trace(operation), count.trace_bytes)
     and @has(operation, instance)
+    and @line_bytes(operation, instance) is some(bytes)
+    and bytes == count.requests * count.trace_bytes
     and every other: Text {
-      other == instance or @has(operation, other) == before.has(operation, other)
+      other == instance or @line_bytes(operation, other) == before.line_bytes(operation, other)
     }
 }
 
@@ -122,13 +131,14 @@ pub fn Census.add(edit self, operation: Operation, instance: Str, count: Count) 
   if @has(operation, instance) { return :repeat }
   if not @has_room(operation, count) { return :over_quota }
 
+  bytes = count.requests * count.trace_bytes
   edit tally = @tallies.get_or_insert(operation, Tally {})
-  tally.instances.add(instance)
+  tally.instances[instance] = bytes
   tally.largest_trace = max(tally.largest_trace, count.trace_bytes)
   tally.traffic = Traffic {
     requests: tally.traffic.requests + count.requests,
     errors: tally.traffic.errors + count.errors,
-    bytes: tally.traffic.bytes + count.requests * count.trace_bytes,
+    bytes: tally.traffic.bytes + bytes,
   }
 
   @lines += 1

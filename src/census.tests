@@ -31,6 +31,15 @@ test "the largest trace size comes from the counted lines alone" {
   expect census.tallies[operation("pay")].largest_trace == 8000
 }
 
+test "each instance's bytes are kept, from its counted line alone" {
+  var census = Census(250_000)
+  _ = census.add(operation("pay"), "a", count(10, 100))
+  _ = census.add(operation("pay"), "b", count(0, 500))
+  expect census.add(operation("pay"), "b", count(99)) == :repeat
+  expect census.add(operation("pay"), "c", count(1_000_000_000, 1_000_000)) == :over_quota
+  expect census.tallies[operation("pay")].instances == Map.of_pairs([("a", 1000), ("b", 0)])
+}
+
 test "a team at its quota of operations can still report those that it has" {
   var census = Census(250_000)
   for n in 0..max_operations {
