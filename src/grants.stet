@@ -186,3 +186,13 @@ pub fn Grants.rate(self, operation: Operation) -> Rate {
 
   @by_operation.get(operation)?.rate else 0
 }
+
+pub fn Grants.allotted(self, operation: Operation) -> Supply {
+  @by_operation.get(operation)?.bytes else 0
+}
+
+pub fn Grants.unallotted(self) -> Supply {
+  claim result == @budget.bytes - @by_operation.values().sum(grant => grant.bytes)
+
+  @budget.bytes - @by_operation.values().sum(grant => grant.bytes)
+}

@@ -35,6 +35,40 @@ pub fn Logbook.estimates(self, round: Int, minimum_traces: Int, budget: Int) -> 
   estimates
 }
 
+pub data TeamInfo { weight: Int, services: List<Text> }
+
+fn Entry.bytes(self) -> i128 { i128(@requests) * @trace_bytes }
+
+// The limit that's given during `round` for each line of the round before, by its key and instance.
+pub fn Logbook.limits(
+  self,
+  round: Int,
+  teams: [TeamInfo],
+  budget: Int,
+  allotted: Map<Key, Int>,
+) -> Map<(Key, Text), Int> {
+  lines = @entries.filter(entry => entry.round == round - 1)
+  heard = teams.filter(team => lines.any(line => team.services.has(line.key.service)))
+  unallotted = budget - allotted.values().sum()
+  var limits = Map<(Key, Text), Int>()
+  for team in heard {
+    own = lines.filter(line => team.services.has(line.key.service))
+    headroom = unallotted * team.weight / heard.sum(other => other.weight)
+    for line in own {
+      peers = own.filter(other => other.key == line.key)
+      share = if peers.all(peer => peer.requests == 0) {
+        allotted[line.key] / peers.size
+      } else {
+        Int(line.bytes() * allotted[line.key] / peers.sum(peer => peer.bytes()))
+      }
+
+      limits[(line.key, line.instance)] = share + headroom / own.size
+    }
+  }
+
+  limits
+}
+
 data Calls { round: Int, requests: Int, bytes: Int }
 
 fn Calls.cost(self, traces: Int) -> Int { min(@bytes, (traces * @bytes).ceil_div(@requests)) }

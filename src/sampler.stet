@@ -7,8 +7,10 @@ import ./census { Operation }
 import ./config { Config }
 import ./grants { Grants, Rate, full_rate }
 import ./history { MinimumTraces, Sample }
+import ./limits { Headroom, limit_for }
 import ./report { Name, Report }
 import ./rounds { Round }
+import ./shares { Bytes }
 import ./team { Team, has_every_line, is_counted }
 
 // Only proofs have `config`, which it was started with.
@@ -19,6 +21,7 @@ pub type Sampler {
   teams: List<Team>,
   pub readonly round: Round,
   pub readonly grants: Grants,
+  headroom: Headroom,
 }
   claim every _, position in @team_positions { position < @teams.size }
   // The budget, the minimum, the teams and their quota of lines are always the config's.
@@ -34,6 +37,9 @@ pub type Sampler {
     team.asks_for(@grants.applications[at], @minimum_traces, @grants.budget.max_minimum())
   }
   claim every team in @teams { team.last_closed == @round - 1 }
+  // The headroom is this plan's, for the teams that it counted.
+  claim @headroom.bytes == @grants.unallotted()
+  claim @headroom.total_weight == @teams.sum(team => limits.headroom_weight(team))
   // A team has only its own services' operations.
   claim every at, team in @teams {
     every operation: Operation {
@@ -46,6 +52,7 @@ pub type Sampler {
 pub type Refusal = unknown_service | wrong_round
 
 pub data OperationRate { name: Text, rate: Rate }
+pub data OperationLimit { name: Text, rate: Rate, limit: Bytes }
 
 // `rates` has one for each of the report's operations, and `team` is the one that lists its
 // service.
@@ -63,12 +70,14 @@ pub fn Sampler.new(config: Config) -> Sampler {
   teams = config.teams.map(team => Team(team.name, team.weight, config.lines_per_team))
   budget = config.budget()
   applications = teams.map(team => team.application(config.minimum_traces, budget.max_minimum()))
+  first_plan = Grants(budget, applications)
   Sampler {
     config: proof_only(config),
     minimum_traces: config.minimum_traces,
     team_positions: config.team_positions(),
     round: 0,
-    grants: Grants(budget, applications),
+    headroom: Headroom(first_plan.unallotted(), teams),
+    grants: first_plan,
     teams,
   }
 }
@@ -98,6 +107,7 @@ pub fn Sampler.advance(edit self, round: Round) {
   max_minimum = @grants.budget.max_minimum()
   applications = @teams.map(team => team.application(@minimum_traces, max_minimum))
   @grants = Grants(@grants.budget, applications)
+  @headroom = Headroom(@grants.unallotted(), @teams)
 }
 
 // The plan has no bytes for the traffic of an instance that it didn't count. If those got a rate,
@@ -178,6 +188,20 @@ pub fn Sampler.submit(edit self, report: Report) -> Answer fails Refusal {
   })
 
   Answer { rates, team: team.name, lines_over_quota }
+}
+
+// An instance's byte limit for an operation, in the round that this plan's rates are for.
+pub fn Sampler.limit(self, operation: Operation, instance: Str) -> Bytes {
+  position = @team_positions.get(operation.service) else return 0
+  limit_for(@teams[position], operation, instance, @grants.allotted(operation), @headroom)
+}
+
+// Puts the sender's limit beside each of the rates that its report was answered with.
+pub fn Sampler.with_limits(self, report: Report, rates: [OperationRate]) -> List<OperationLimit> {
+  rates.map(entry => {
+    operation = Operation { service: report.service, name: entry.name }
+    OperationLimit { name: entry.name, rate: entry.rate, limit: @limit(operation, report.instance) }
+  })
 }
 
 // These two put the modules' claims together, and say what they mean for one operation.

@@ -1,6 +1,6 @@
 import ./config { TeamConfig }
 import ./grants { full_rate }
-import ./logbook { Entry, Key, Logbook }
+import ./logbook { Entry, Key, Logbook, TeamInfo }
 
 // A round has 10,000 bytes, of which 2,000 are the reserve.
 const two_teams = Config {
@@ -95,6 +95,37 @@ test "a team that's over its quota doesn't affect another" {
   expect sampler.send(2, "search a", "20 0 100 find") == [full_rate]
 }
 
+fn shop(name: Str) -> Operation { Operation { service: "shop", name } }
+
+test "an instance has a limit only for what it reported in the last round" {
+  var sampler = Sampler(two_teams)
+  _ = sampler.send(1, "shop a", "1 0 100 pay")
+  _ = sampler.send(2, "shop b", "1 0 100 pay")
+  expect sampler.limit(shop("pay"), "a") == 10_000
+  expect sampler.limit(shop("pay"), "b") == 0 and sampler.limit(shop("view"), "a") == 0
+
+  sampler.advance(4)
+  expect sampler.limit(shop("pay"), each("a", "b")) == 0
+}
+
+test "a refused line earns no limit, and takes no headroom from another line or team" {
+  var sampler = Sampler(Config { ..two_teams, lines_per_team: 1 })
+  _ = sampler.send(1, "shop a", "1 0 100 pay\n1 0 100 view")
+  _ = sampler.send(1, "search a", "1000000000 0 1000000000 find")
+  sampler.advance(2)
+  expect sampler.limit(shop("pay"), "a") == 10_000 and sampler.limit(shop("view"), "a") == 0
+}
+
+test "limits are exact with the largest budget and the largest operation" {
+  config = Config { ..two_teams, bytes_per_second: 1_000_000_000_000, round_seconds: 600 }
+  var sampler = Sampler(config)
+  _ = sampler.send(1, "shop a", "9999999 0 10000001 pay")
+  _ = sampler.send(1, "shop b", "1 0 1 pay")
+  sampler.advance(2)
+  expect sampler.limit(shop("pay"), "a") == 349_999_999_999_999
+  expect sampler.limit(shop("pay"), "b") == 250_000_000_000_001
+}
+
 type Service = shop | billing | search
 type Pick = first | second
 
@@ -121,6 +152,21 @@ fn as_report(entry: Entry) -> Report {
   report.parse("{header}\n{line}")
 }
 
+fn check_limits(sampler: Sampler, log: Logbook) {
+  teams = [
+    TeamInfo { weight: 3, services: ["shop", "billing"] },
+    TeamInfo { weight: 1, services: ["search"] },
+  ]
+  var allotted = Map<Key, Int>()
+  for operation, grant in sampler.grants.by_operation {
+    allotted[Key { service: operation.service, name: operation.name }] = grant.bytes
+  }
+
+  for (key, instance), limit in log.limits(sampler.round, teams, 10_000, allotted) {
+    expect sampler.limit(Operation { service: key.service, name: key.name }, instance) == limit
+  }
+}
+
 fn check_plan(sampler: Sampler, log: Logbook) {
   estimates = log.estimates(sampler.round, two_teams.minimum_traces, 10_000)
   expect sampler.grants.by_operation.size == estimates.size
@@ -140,6 +186,7 @@ fn check_plan(sampler: Sampler, log: Logbook) {
 
   expect allotted.sum() == min(10_000, demands.sum())
   expect allotted[0] >= min(6000, demands[0]) and allotted[1] >= min(2000, demands[1])
+  check_limits(sampler, log)
 }
 
 test "every plan keeps the rules, whatever is sent or repeated" (steps: List<Step>) {

@@ -1,0 +1,51 @@
+// Divides a round's bytes among the lines that its plan was made from.
+//
+// A limit is worked out afresh from the plan and the closed census, which don't change during a
+// round. So nothing is used up by asking, and asking again gives the same limit.
+import ./census { Operation, Tally, Total }
+import ./shares { Bytes, Supply }
+import ./team { Team }
+
+// The `bytes` that a plan left unallotted, and the total weight of the teams that divide them.
+pub data Headroom { bytes: Supply, total_weight: Int }
+
+// A team with no counted line has nobody to give headroom to.
+pub fn headroom_weight(team: Team) -> Int {
+  if team.closed.lines > 0 { team.weight } else { 0 }
+}
+
+pub fn Headroom.new(bytes: Supply, teams: [Team]) -> Headroom {
+  claim every team in teams { headroom_weight(team) <= result.total_weight }
+
+  Headroom { bytes, total_weight: teams.sum(team => headroom_weight(team)) }
+}
+
+fn Headroom.per_line(self, team: Team) -> Supply {
+  proved require team.closed.lines > 0 and team.weight <= @total_weight
+  claim result == @bytes * team.weight / @total_weight / team.closed.lines
+
+  @bytes * team.weight / @total_weight / team.closed.lines
+}
+
+// One line's part of the bytes that its operation was `allotted`.
+fn line_part(allotted: Supply, line_bytes: Total, tally: Tally) -> Supply {
+  proved require tally.instances.size > 0 and line_bytes <= tally.traffic.bytes
+
+  if tally.traffic.bytes == 0 { return allotted / tally.instances.size }
+  allotted.mul_div(line_bytes, tally.traffic.bytes, :floor) else never
+}
+
+// Where an instance has to stop recording an operation, which the plan `allotted` some bytes.
+pub fn limit_for(
+  team: Team,
+  operation: Operation,
+  instance: Str,
+  allotted: Supply,
+  headroom: Headroom,
+) -> Bytes {
+  proved require headroom_weight(team) <= headroom.total_weight
+
+  tally = team.closed.tallies.get(operation) else return 0
+  line_bytes = tally.instances.get(instance) else return 0
+  line_part(allotted, line_bytes, tally) + headroom.per_line(team)
+}
