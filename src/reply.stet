@@ -1,7 +1,8 @@
 // Writes the replies. None begins with "report", so two servers can't keep each other talking.
 import ./grants { Rate, full_rate }
 import ./rounds { RoundTime }
-import ./sampler { OperationRate }
+import ./sampler { OperationLimit, OperationRate }
+import ./shares { Bytes }
 
 // A datagram of this size crosses any ordinary network in one piece.
 pub const max_size = 1200
@@ -135,4 +136,54 @@ pub fn rates(id: u64, time: RoundTime, entries: [OperationRate]) -> Text {
   header = "rates {id} {time_fields(time)}"
   listing = fit(entries, max_size - header.size - max_rate_size - 2)
   "{header} {rate_text(listing.default else 0)}\n{listing.lines}"
+}
+
+fn limit_line(entry: OperationLimit) -> Text {
+  "{rate_text(entry.rate)} {entry.limit} {entry.name}\n"
+}
+
+// The lowest rate and the lowest limit, which may be those of different operations.
+fn defaults_for(left_out: [OperationLimit]) -> (Rate, Bytes) {
+  rate = left_out.min_by(entry => entry.rate)?.rate else 0
+  limit = left_out.min_by(entry => entry.limit)?.limit else 0
+  (rate, limit)
+}
+
+// The reply that lists the first `count` entries, and has defaults for the others.
+fn limits_text(header: Str, entries: [OperationLimit], count: Size) -> Text {
+  require count <= entries.size
+
+  (rate, limit) = defaults_for(entries[count..])
+  var text = "{header} {rate_text(rate)} {limit}\n"
+  for entry in entries[..count] { text.add(limit_line(entry)) }
+  text
+}
+
+// How many lines from the start fit in `room`.
+fn lines_within(entries: [OperationLimit], room: Int) -> Size {
+  claim result <= entries.size
+
+  var left = room
+  for at, entry in entries {
+    size = limit_line(entry).size
+    if size > left { return at }
+    left -= size
+  }
+
+  entries.size
+}
+
+// Tells an instance its rates and byte limits for the round after this one.
+pub fn limits(id: u64, time: RoundTime, entries: [OperationLimit], request_size: Size) -> Text {
+  header = "limits {id} {time_fields(time)}"
+  falling = entries.sorted_by(entry => -entry.limit)
+  room = min(max_size, 3 * request_size)
+
+  // The defaults' size depends on what's left out, so lines are dropped until those fit too.
+  for count in reverse 1..=lines_within(falling, room - header.size) {
+    text = limits_text(header, falling, count)
+    if text.size <= room { return text }
+  }
+
+  limits_text(header, falling, 0)
 }

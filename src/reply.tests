@@ -109,3 +109,58 @@ test "a reply silences no more operations than another safe one would shortchang
     if shortchanged_by(default, entries) is some(count) { expect silenced <= count }
   }
 }
+
+fn limited(name: Str, rate: Rate, limit: Bytes) -> OperationLimit {
+  OperationLimit { name, rate, limit }
+}
+
+expect limits(7, noon, [], 16) == "limits 7 42 6400 10000 0 0\n"
+
+test "limits go largest first, with ties in the request's order" {
+  entries = [limited("z", full_rate, 5), limited("a", 1, 5), limited("GET /m", 12_500_000, 70)]
+  expect limits(7, noon, entries, 400)
+    == "limits 7 42 6400 10000 0 0\n0.0125 70 GET /m\n1 5 z\n0.000000001 5 a\n"
+}
+
+test "the two defaults can come from different operations" {
+  entries = [limited("a", 0, 900), limited("slow", 500_000_000, 80), limited("small", full_rate, 7)]
+  expect limits(7, noon, entries, 13) == "limits 7 42 6400 10000 0.5 7\n0 900 a\n"
+}
+
+test "a reply of limits can be exactly 1,200 bytes, or three times the request" {
+  (request_size, room) = each((100, 300), (400, 1200), (65_507, 1200))
+  (excess, listed) = each((0, 2), (1, 1))
+  entries = [limited("a", full_rate, 9), limited("b".repeat(room - 38 + excess), full_rate, 8)]
+  reply = limits(7, noon, entries, request_size)
+  expect reply.lines().size == 1 + listed and (reply.size == room) == (excess == 0)
+}
+
+// Tries every number of lines, and keeps the last reply that fits.
+fn fullest_reply(entries: [OperationLimit], request_size: Int) -> Text {
+  var left_out = copy entries, lines = "", fullest = ""
+  loop {
+    rate = left_out.map(each => each.rate).min() else 0
+    limit = left_out.map(each => each.limit).min() else 0
+    text = "limits 7 42 6400 10000 {rate_text(rate)} {limit}\n{lines}"
+    if text.size <= 1200 and text.size <= 3 * request_size { fullest = text }
+
+    largest = left_out.map(each => each.limit).max() else return fullest
+    next = left_out.remove(left_out.find_where(each => each.limit == largest) else never)
+    lines.add("{rate_text(next.rate)} {next.limit} {next.name}\n")
+  }
+}
+
+test "a reply lists as many limits as fit, and its defaults are the lowest of the rest" (
+  drawn: List<(u8, Rate, u8)>,
+  longest_padding: u8,
+  extra_size: u16,
+) {
+  var entries = List<OperationLimit>()
+  for at, (padding, rate, digits) in drawn {
+    name = "{at}{"x".repeat(padding % (Int(longest_padding) + 1))}"
+    entries.push(limited(name, rate, 10.pow(digits % 16) - 1))
+  }
+
+  request_size = 20 + extra_size % 500
+  expect limits(7, noon, entries, request_size) == fullest_reply(entries, request_size)
+}
