@@ -3,7 +3,7 @@ import ./config { Config, TeamConfig }
 import ./rounds { Round, RoundTime }
 import ./server { Server }
 
-const example = Config {
+pub const example = Config {
   bytes_per_second: 100_000,
   teams: [
     TeamConfig { name: "payments", weight: 3, services: ["checkout", "billing"] },
@@ -11,7 +11,7 @@ const example = Config {
   ],
 }
 
-const orders = "20000 0 1000 POST /orders"
+pub const orders = "20000 0 1000 POST /orders"
 
 // Sends a report during `round`, and returns the reply from its default rate on.
 fn send(edit server: Server, round: Round, lines: Str, sender: Str = "checkout web-1") -> Text {

@@ -1,4 +1,4 @@
-// Writes the replies. None begins with "report", so two servers can't keep each other talking.
+// Writes the replies. None begins as a request does, so two servers can't keep each other talking.
 import ./grants { Rate, full_rate }
 import ./rounds { RoundTime }
 import ./sampler { OperationLimit, OperationRate }

@@ -3,6 +3,8 @@
 //     report ID SERVICE INSTANCE ROUND
 //     REQUESTS ERRORS TRACE_BYTES OPERATION
 //     …
+//
+// With `metered` in place of `report`, it asks for byte limits as well as rates.
 
 const max_name_size = 64
 const max_operation_size = 200
@@ -16,9 +18,18 @@ pub type TraceBytes = Int where 1 <= it <= 1_000_000_000
 pub data Count { requests: Requests, errors: Requests, trace_bytes: TraceBytes }
   where errors <= requests
 
+pub type Verb = report | metered
+
 // `id` is only there to be echoed. `counts` has the operations by name, in the order of their
 // lines.
-pub data Report { id: u64, service: Name, instance: Name, round: Int, counts: Map<Text, Count> }
+pub data Report {
+  verb: Verb,
+  id: u64,
+  service: Name,
+  instance: Name,
+  round: Int,
+  counts: Map<Text, Count>,
+}
 
 // The first line is number 1.
 pub type Unreadable = not_a_report | bad_line(id: u64, number: Int)
@@ -33,13 +44,16 @@ fn is_operation(text: Str) -> Bool {
     and text.bytes.all(byte => byte >= ' ' and byte != 0x7f)
 }
 
+fn parse_verb(field: [u8]) -> Verb? { Verb.from_name(try field.utf8()) }
+
 fn parse_name(field: [u8]) -> Name? { Name.of(try field.utf8()) }
 
 fn parse_number(field: [u8]) -> Int? { Int.of(try field.to_u64()) }
 
-fn parse_header(id: u64, fields: [[u8]]) -> Report? {
+fn parse_header(verb: Verb, id: u64, fields: [[u8]]) -> Report? {
   [service, instance, round] = fields else return none
   Report {
+    verb,
     id,
     service: try parse_name(service),
     instance: try parse_name(instance),
@@ -63,11 +77,11 @@ fn parse_count(line: [u8]) -> (Text, Count)? {
 pub fn parse(datagram: [u8]) -> Report fails Unreadable {
   lines = (datagram.strip_suffix("\n") else datagram).split('\n').list()
   header = (lines.first() else fail :not_a_report).split(' ').list()
-  [verb, id_field, ..] = header[..] else fail :not_a_report
-  if verb != "report" { fail :not_a_report }
+  [verb_field, id_field, ..] = header[..] else fail :not_a_report
+  verb = parse_verb(verb_field) else fail :not_a_report
   id = id_field.to_u64() else fail :not_a_report
 
-  var report = parse_header(id, header[2..]) else fail :bad_line(id, 1)
+  var report = parse_header(verb, id, header[2..]) else fail :bad_line(id, 1)
   for at in 1..lines.size {
     (operation, count) = parse_count(lines[at]) else fail :bad_line(id, at + 1)
     if report.counts.has(operation) { fail :bad_line(id, at + 1) }

@@ -23,6 +23,13 @@ test "whatever an instance counted is read back exactly" (
   expect report.counts.values() == counts
 }
 
+test "a metered request is a report with another first word" {
+  rest = "7 shop web-1 42\n1200 3 4000 POST /orders"
+  expect parse("report {rest}").verb == :report
+  expect parse("metered {rest}") == Report { ..parse("report {rest}"), verb: :metered }
+  expect parse("{each("Metered", "meter", "limits")} {rest}") fails :not_a_report
+}
+
 test "the largest values are accepted" {
   name = "n".repeat(64)
   line = "1000000000 1000000000 1000000000 {"o".repeat(200)}"

@@ -15,12 +15,19 @@ pub fn Server.answer(edit self, datagram: [u8], time: RoundTime) -> Text? {
   claim never panics  // A panic here would end the whole server.
   claim if result is some(text) { text.size <= 1200 }
 
-  // A report from a known service about the last round is always answered with the rates it's due.
+  // A report from a known service about the last round is always answered with the rates it's due,
+  // and with its limits if it asked for them.
   claim if report.parse(datagram) returns request {
     @sampler.round == max(old @sampler.round, time.round)
       and if @sampler.accepts(request) {
         any rates: List<OperationRate> {
-          @sampler.answers(request, rates) and result == reply.rates(request.id, time, rates)
+          @sampler.answers(request, rates) and match request.verb {
+            :report => result == reply.rates(request.id, time, rates)
+            :metered => {
+              limits = @sampler.with_limits(request, rates)
+              result == reply.limits(request.id, time, limits, datagram.size)
+            }
+          }
         }
       }
   }
@@ -50,5 +57,9 @@ pub fn Server.answer(edit self, datagram: [u8], time: RoundTime) -> Text? {
     Log.line("team {answer.team} is over a quota, starting with a line from {request.service}")
   }
 
-  reply.rates(request.id, time, answer.rates)
+  match request.verb {
+    :report => reply.rates(request.id, time, answer.rates)
+    :metered =>
+      reply.limits(request.id, time, @sampler.with_limits(request, answer.rates), datagram.size)
+  }
 }
