@@ -55,6 +55,13 @@ fn rates(round: Int, sender: Str, lines: Str, client: Str = "client") -> Text {
   reply.cut_text(" 10000 ").1 else panic("the reply has no round length")
 }
 
+// The same for a metered request.
+fn limits(round: Int, sender: Str, lines: Str, client: Str = "client") -> Text {
+  reply = send("metered 7 {sender} {round - 1}\n{lines}", client)
+  expect reply.starts_with("limits 7 {round} ")
+  reply.cut_text(" 10000 ").1 else panic("the reply has no round length")
+}
+
 const orders = "20000 0 1000 POST /orders\n2 1 5000 POST /refunds"
 const queries = "100000 0 500 GET /search"
 
@@ -95,6 +102,25 @@ test "instances that report at once, each from several addresses, are each count
   })
 }
 
+test "instances that ask at once in a surge, and ask again, divide just the budget" {
+  with_server(() => {
+    var round = next_round()
+    _ = rates(round, "search node-0", "1 0 500 GET /search")
+    _ = limits(round, "search node-1", "3 0 500 GET /search")
+
+    round = next_round()
+    replies = simulate(only: [], () => tasks.map_index(6, n => {
+      limits(round, "search node-{n % 2}", queries, client: "client-{n}")
+    }))
+
+    for n, reply in replies {
+      expect reply == "0 0\n1 {[499_500, 500_500][n % 2]} GET /search\n"
+    }
+
+    expect limits(next_round(), "search node-0", queries) == "0 0\n0.01 500000 GET /search\n"
+  })
+}
+
 test "a copy of a report that arrives in a later round isn't counted" {
   with_server(() => {
     first = next_round()
@@ -117,6 +143,7 @@ test "after a restart, no bytes are given out for a round that the old server ha
     scenarios.kill()
     scenarios.start([])
     expect rates(round, "shop a", orders) == "0\n0 POST /orders\n0 POST /refunds\n"
+    expect limits(round, "shop a", orders) == "0 0\n0 0 POST /orders\n0 0 POST /refunds\n"
 
     // The new server didn't hear from search in time, so it has given all of the bytes to shop.
     expect next_round() == round + 1
@@ -151,6 +178,17 @@ test "teams that go over a quota at once are each logged once" {
     }))
 
     expect since.log_lines().sorted() == both_warnings.sorted()
+  })
+}
+
+test "metered lines have the same quota and log as reported ones" {
+  with_config(with_quota(2), () => {
+    round = next_round()
+    since = checkpoint()
+    _ = rates(round, "shop a", orders)
+    _ = limits(round, "shop b", "1 0 100 view")
+    expect since.log_lines() == both_warnings[..1]
+    expect limits(next_round(), "shop b", "1 0 100 view") == "0 0\n0 0 view\n"
   })
 }
 
@@ -192,6 +230,7 @@ test "a bad report is told why, and anything else gets no reply" {
     expect send("report 7 mall web-1 1\n") == "error 7 unknown-service\n"
     expect send("error 7 bad-line 2\n") == ""
     expect send("clock 7 1 1 1\n") == ""
+    expect send("limits 7 1 1 1 0 0\n") == ""
   })
 }
 

@@ -1,5 +1,6 @@
 import ./config { Percent, TeamConfig }
-import ./logbook { Entry, Estimate, Key, Logbook }
+import ./logbook { Entry, Estimate, Key, Logbook, TeamInfo }
+import ./report { Verb }
 import ./shares { Weight }
 
 // The budget is so small that rates have all of their digits.
@@ -19,7 +20,7 @@ fn expect_small_reply(edit server: Server, datagram: [u8], round: Round) {
 
 test "the shortest requests get replies at most three times their size" {
   var server = Server(tiny)
-  datagram = each("report 0", "report 0 x a 0", "report 0 s a 0", "report 0 s a 0\n\n")
+  datagram = "{each("report", "metered")} {each("0", "0 x a 0", "0 s a 0", "0 s a 0\n\n")}"
   expect_small_reply(edit server, datagram, each(1, 99_999_999_999))
 }
 
@@ -31,8 +32,16 @@ test "so do the shortest lines" {
   expect_small_reply(edit server, "report 0 s a 1{names.map(c => "\n0 0 1 {c}").join("")}", 2)
 }
 
+test "the shortest line is listed if it's sent alone, even with the longest rate and limit" {
+  var server = Server(Config { ..tiny, bytes_per_second: 166_666_666_666 })
+  _ = server.answer("metered 0 s a 8\n100000 0 1000000000 x", at_round(9))
+  expect server.answer("metered 0 s a 9\n0 0 1 x", at_round(10))
+    == "limits 0 10 600000 600000 0 0\n0.999999999 99999999999600 x\n"
+}
+
 test "a damaged report is survived, and gets no large reply" (changes: List<(u8, u8)>, cut: u8) {
-  var server = Server(tiny), datagram = copy "report 0 s a 0\n70 3 997 a b\n0 0 1 c\n".bytes
+  verb = each("report", "metered")
+  var server = Server(tiny), datagram = copy "{verb} 0 s a 0\n70 3 997 a b\n0 0 1 c\n".bytes
   for (at, byte) in changes {
     datagram[at % datagram.size] = byte
     expect_small_reply(edit server, datagram, 1)
@@ -96,14 +105,15 @@ test "the log has each team's first refusal in a round, whatever other teams sen
   }
 }
 
-// The rest of these tests run a fleet, which sees only the text of the replies.
+// The rest of these tests run a fleet, which uses both words, and sees only the text of the
+// replies.
 const billion = 1_000_000_000
 
 // The budget is `digit` followed by `zeros`, so it runs from scarce to plentiful.
 data Setup { digit: Few, zeros: Few, weights: [Weight; 3], reserve: Percent, minimum_traces: Few }
 
 // `counts` has requests and trace sizes, for the operations from number `first` on.
-data Batch { service: Service, instance: Instance, first: Few, counts: List<(u8, u8)> }
+data Batch { verb: Verb, service: Service, instance: Instance, first: Few, counts: List<(u8, u8)> }
   where counts.size <= 16
 
 // `copy_of` sends an earlier datagram again, which may be from any round. `carry_on` sends the last
@@ -111,12 +121,14 @@ data Batch { service: Service, instance: Instance, first: Few, counts: List<(u8,
 type Step = send(Batch) | copy_of(u8) | carry_on(rounds: Few, is_idle: Bool) | wait(Few)
 
 // `told` has the highest rate that any instance was given for each operation in this round.
+// `limits` has the highest limit that each instance was given.
 type Fleet {
   config: Config,
   server: Server,
   round: Round = 1,
   log: Logbook = Logbook {},
   told: Map<Key, Int> = Map(),
+  limits: Map<(Key, Text), Int> = Map(),
 }
 
 fn Fleet.new(setup: Setup) -> Fleet {
@@ -142,50 +154,63 @@ fn Batch.entries(self, round: Round, is_idle: Bool = false) -> List<Entry> {
   })
 }
 
-// Sends one instance's entries, and returns the rate for each, or none if it was only told the
-// time.
-fn ask(edit server: Server, now: Round, entries: [Entry]) -> List<Int>? {
+// What an instance reads about one operation. Only `metered` gets it a limit.
+data Told { rate: Int, limit: Int? }
+
+fn read_told(fields: [Str]) -> Told {
+  rate = ((fields[0].to_float() else panic("not a rate")) * 1e9).round().to_int() else never
+  Told { rate, limit: fields.get(1).map(field => field.to_int() else panic("not a limit")) }
+}
+
+// Sends one instance's entries, and returns what it's told for each, or none if it was only told
+// the time.
+fn ask(edit server: Server, now: Round, verb: Verb, entries: [Entry]) -> List<Told>? {
   first = entries.first() else return some([])
-  var datagram = "report 0 {first.key.service} {first.instance} {first.round - 1}"
+  var datagram = "{verb.name} 0 {first.key.service} {first.instance} {first.round - 1}"
   for entry in entries {
     datagram.add("\n{entry.requests} {entry.requests / 30} {entry.trace_bytes} {entry.key.name}")
   }
 
   lines = (server.answer(datagram, at_round(now)) else panic("no reply")).lines()
   if lines[0].starts_with("clock 0 {now} ") { return none }
-  expect lines[0].starts_with("rates 0 {now} ")
-  entries.map(entry => {
-    field = match lines[1..].first_where(line => line.cut(' ').1 == entry.key.name) {
-      some(line) => line.cut(' ').0
-      none => lines[0].words().last() else never
-    }
-
-    ((field.to_float() else panic("not a rate")) * 1e9).round().to_int() else never
+  expect lines[0].starts_with("{if verb is :metered { "limits" } else { "rates" }} 0 {now} ")
+  rows = lines.map(line => line.words().list())
+  entries.map(entry => match rows[1..].first_where(row => row.last() == entry.key.name) {
+    some(row) => read_told(row[..row.size - 1])
+    none => read_told(rows[0][5..])
   })
 }
 
 // Asks a copy of the server about one operation, so that it's listed and nothing is counted.
-fn Fleet.exact_rate(self, entry: Entry) -> Int {
+fn Fleet.ask_alone(self, verb: Verb, entry: Entry) -> Told {
   var server = copy @server
-  (ask(edit server, @round, [Entry { ..entry, round: @round }]) else never)[0]
+  (ask(edit server, @round, verb, [Entry { ..entry, round: @round }]) else never)[0]
 }
 
-fn Fleet.send(edit self, entries: [Entry]) {
-  rates = ask(edit @server, @round, entries) else {
+fn Fleet.exact_rate(self, entry: Entry) -> Int { @ask_alone(:report, entry).rate }
+
+fn Fleet.send(edit self, verb: Verb, entries: [Entry]) {
+  answers = ask(edit @server, @round, verb, entries) else {
     expect entries[0].round != @round
     return
   }
 
   for at, entry in entries {
+    Told { rate, limit } = answers[at]
     expect entry.round == @round
-    expect rates[at] == 0 or @log.has(@round - 1, entry.key, entry.instance)
-    @told[entry.key] = max(rates[at], @told.get(entry.key) else 0)
+    expect rate == 0 or @log.has(@round - 1, entry.key, entry.instance)
+    @told[entry.key] = max(rate, @told.get(entry.key) else 0)
+    if limit is some(bytes) {
+      line = (entry.key, entry.instance)
+      @limits[line] = max(bytes, @limits.get(line) else 0)
+    }
+
     @log.add(entry)
   }
 }
 
 // What an operation would record at its exact rate.
-data Spend { service: Text, estimate: Estimate, bytes: Int }
+data Spend { key: Key, estimate: Estimate, bytes: Int }
 
 fn Fleet.spend(self, key: Key, estimate: Estimate) -> Spend {
   counted = @log.entries.filter(entry => entry.round == @round - 1 and entry.key == key)
@@ -196,7 +221,7 @@ fn Fleet.spend(self, key: Key, estimate: Estimate) -> Spend {
   // No demand here reaches a billion bytes, so rounding the rate down lost less than one.
   bytes = (rate * estimate.demand).ceil_div(billion)
   expect bytes <= estimate.demand and rate == bytes * billion / estimate.demand
-  Spend { service: key.service, estimate, bytes }
+  Spend { key, estimate, bytes }
 }
 
 fn check_shares(config: Config, spends: [Spend]) {
@@ -208,7 +233,7 @@ fn check_shares(config: Config, spends: [Spend]) {
   is_any_cut = spends.any(each => each.bytes < each.estimate.minimum)
   total_weight = config.teams.sum(team => team.weight)
   for at, team in config.teams {
-    own = spends.filter(each => team_services[at].has(each.service))
+    own = spends.filter(each => team_services[at].has(each.key.service))
     spent = own.sum(each => each.bytes)
     guaranteed = (budget - reserve) * team.weight / total_weight
     expect spent >= min(guaranteed, own.sum(each => each.estimate.demand))
@@ -224,6 +249,23 @@ fn check_shares(config: Config, spends: [Spend]) {
   }
 }
 
+fn Fleet.check_limits(self, allotted: Map<Key, Int>) {
+  budget = @config.bytes_per_second
+  teams = List.filled_by(3, at => {
+    TeamInfo { weight: @config.teams[at].weight, services: team_services[at] }
+  })
+
+  due = @log.limits(@round, teams, budget, allotted)
+  expect due.values().sum() <= budget
+  expect @limits.all((line, limit) => limit <= (due.get(line) else 0))
+  for entry in @log.entries.filter(entry => entry.round == @round - 1) {
+    exact = @ask_alone(:metered, entry)
+    limit = due[(entry.key, entry.instance)]
+    expect exact == Told { rate: @exact_rate(entry), limit }
+    expect limit >= entry.requests * entry.trace_bytes * exact.rate / billion
+  }
+}
+
 // Checks what was told in this round, and then lets some rounds pass.
 fn Fleet.wait(edit self, rounds: Few) {
   estimates = @log.estimates(@round, @config.minimum_traces, @config.bytes_per_second)
@@ -231,10 +273,13 @@ fn Fleet.wait(edit self, rounds: Few) {
 
   recorded = estimates.map((key, estimate) => (@told.get(key) else 0) * estimate.demand).sum()
   expect recorded <= @config.bytes_per_second * billion
-  check_shares(@config, estimates.map((key, estimate) => @spend(key, estimate)))
+  spends = estimates.map((key, estimate) => @spend(key, estimate))
+  check_shares(@config, spends)
+  @check_limits(Map.of(spends, spend => (spend.key, spend.bytes)))
 
   @round += rounds
   @told.clear()
+  @limits.clear()
 }
 
 fn run_fleet(setup: Setup, steps: [Step]) {
@@ -242,16 +287,18 @@ fn run_fleet(setup: Setup, steps: [Step]) {
   for step in steps + [:carry_on(1, false), :wait(1)] {
     match step {
       :send(batch) => {
-        fleet.send(batch.entries(fleet.round))
+        fleet.send(batch.verb, batch.entries(fleet.round))
         sent.push((batch, fleet.round))
       }
       :copy_of(n) => if not sent.is_empty() {
         (batch, round) = sent[n % sent.size]
-        fleet.send(batch.entries(round))
+        fleet.send(batch.verb, batch.entries(round))
       }
       :carry_on(rounds, is_idle) => for _ in 0..rounds {
         fleet.wait(1)
-        for (batch, _) in sent.last_items(5) { fleet.send(batch.entries(fleet.round, is_idle)) }
+        for (batch, _) in sent.last_items(5) {
+          fleet.send(batch.verb, batch.entries(fleet.round, is_idle))
+        }
       }
       :wait(rounds) => fleet.wait(rounds)
     }
@@ -268,6 +315,8 @@ test "what a fleet is told keeps the rules" (setup: Setup, opening: Batches, ste
 test "so it does for three crowded teams that go idle, at every size of budget" {
   setup = Setup { digit: 3, zeros: each(1..=6), weights: [3, 1, 2], reserve: 20, minimum_traces: 2 }
   counts = List.filled_by(12, n => (u8(1 + n * n), u8(200 - 9 * n)))
-  opening = Service.all.map(service => Step.send(Batch { service, instance: :a, first: 1, counts }))
+  verb = each(Verb.all)
+  opening =
+    Service.all.map(service => Step.send(Batch { verb, service, instance: :a, first: 1, counts }))
   run_fleet(setup, opening + [:copy_of(0), :carry_on(7, true), :copy_of(1)])
 }
