@@ -2,7 +2,8 @@
 """Runs a fleet against the built server, over real sockets.
 
 One team fills both of its quotas, with the longest names and the largest datagrams. Two ordinary
-teams report beside it, and send everything twice. The rates that come back have to keep the rules.
+teams report beside it, and send everything twice. The rates and limits that come back have to keep
+the rules.
 """
 import itertools
 import json
@@ -29,10 +30,10 @@ INSTANCES = {"shop": 40, "search": 10, "flood": 25}
 ids = itertools.count()
 
 
-def ask(connection, header, body=""):
+def ask(connection, header, body="", verb="report"):
     """Sends a report until it's answered. Returns the reply's first fields, and its other lines."""
     report_id = str(next(ids))
-    datagram = f"report {report_id} {header}\n{body}".encode()
+    datagram = f"{verb} {report_id} {header}\n{body}".encode()
     for _ in range(10):
         connection.send(datagram)
         try:
@@ -74,6 +75,15 @@ def report(connection, current, service, instance, body):
     return listed, Fraction(first[5])
 
 
+def metered(connection, current, service, instance, body):
+    """Returns each listed operation's rate and limit, and the defaults."""
+    first, lines = ask(connection, f"{service} {instance:064} {current - 1}", body, "metered")
+    assert first[0] == "limits", f"the round ended too soon: {first}"
+    rows = (line.split(" ", 2) for line in lines)
+    listed = {name: (Fraction(rate), int(limit)) for rate, limit, name in rows}
+    return listed, (Fraction(first[5]), int(first[6]))
+
+
 def exact_rates(connection, current, service):
     """Asks again about whatever got the default, until every operation has been listed."""
     rates, defaults = {}, {}
@@ -86,6 +96,23 @@ def exact_rates(connection, current, service):
             defaults.update((name, max(default, defaults.get(name, 0))) for name in names)
     assert all(default <= rates[name] for name, default in defaults.items())
     return rates
+
+
+def exact_limits(connection, current, service, rates):
+    """Asks about each operation alone, and checks what a full datagram is told against that."""
+    limits = []
+    for names, body in pack(TRAFFIC[service]):
+        listed, defaults = metered(connection, current, service, 1, body)
+        for name in names:
+            rate, limit = metered(connection, current, service, 1, f"0 0 1 {name}")[0][name]
+            requests, _, trace_bytes = TRAFFIC[service][name]
+            assert rate == rates[name] and limit >= int(rate * requests * trace_bytes)
+            if name in listed:
+                assert listed[name] == (rate, limit)
+            else:
+                assert defaults[0] <= rate and defaults[1] <= limit
+            limits.append(limit)
+    return limits
 
 
 def cost(service, rates):
@@ -118,6 +145,12 @@ def check_fleet(connection):
     for service, weight in WEIGHTS.items():
         assert costs[service] >= BUDGET * 0.8 * weight / sum(WEIGHTS.values())
     assert rates["shop"]["POST /refunds"] == 1
+
+    # A service's instances all sent the same lines, and each limit loses less than a byte.
+    limits = []
+    for service, instances in INSTANCES.items():
+        limits += exact_limits(connection, current, service, rates[service]) * instances
+    assert BUDGET - len(limits) < sum(limits) <= BUDGET
 
 
 def with_server(check, **settings):

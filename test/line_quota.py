@@ -6,7 +6,7 @@ import sys
 
 sys.dont_write_bytecode = True
 
-from fleet import BUDGET, WEIGHTS, pack, report, wait_for_next_round, with_server
+from fleet import BUDGET, WEIGHTS, metered, pack, report, wait_for_next_round, with_server
 
 LINES = 2_000_000
 UNUSED = {str(n): (0, 0, 1_000_000_000) for n in range(10_000)}
@@ -34,6 +34,11 @@ def check_quota(connection):
     shop_bytes = report(connection, current, "shop", 0, ORDERS)[0]["POST /orders"] * 10**9
     assert shop_bytes >= BUDGET * 0.8 * WEIGHTS["shop"] / sum(WEIGHTS.values())
     assert shop_bytes + last_counted * 10**9 * len(UNUSED) <= BUDGET
+
+    # No line had a request, so those that were counted get equal parts.
+    listed, _ = metered(connection, current, "flood", INSTANCES - 1, LAST_LINE)
+    assert listed == {"9999": (last_counted, last_counted * 10**9 // INSTANCES)}
+    assert metered(connection, current, "flood", INSTANCES, LAST_LINE)[0] == {"9999": (0, 0)}
 
 
 log = with_server(check_quota, lines_per_team=LINES)
