@@ -188,11 +188,15 @@ pub fn Grants.rate(self, operation: Operation) -> Rate {
 }
 
 pub fn Grants.allotted(self, operation: Operation) -> Supply {
+  claim if @by_operation.get(operation) is some(grant) {
+    result == grant.bytes
+  } else {
+    result == 0
+  }
+
   @by_operation.get(operation)?.bytes else 0
 }
 
 pub fn Grants.unallotted(self) -> Supply {
-  claim result == @budget.bytes - @by_operation.values().sum(grant => grant.bytes)
-
   @budget.bytes - @by_operation.values().sum(grant => grant.bytes)
 }

@@ -3,7 +3,7 @@
 // A limit is worked out afresh from the plan and the closed census, which don't change during a
 // round. So nothing is used up by asking, and asking again gives the same limit.
 import ./census { Operation, Tally, Total }
-import ./shares { Bytes, Supply }
+import ./shares { Bytes, Supply, part_by_weight }
 import ./team { Team }
 
 // The `bytes` that a plan left unallotted, and the total weight of the teams that divide them.
@@ -28,8 +28,17 @@ fn Headroom.per_line(self, team: Team) -> Supply {
 }
 
 // One line's part of the bytes that its operation was `allotted`.
+pub spec fn part_of(allotted: Int, line_bytes: Int, tally: Tally) -> Int {
+  if tally.traffic.bytes == 0 {
+    part_by_weight(allotted, 1, tally.instances.size)
+  } else {
+    part_by_weight(allotted, line_bytes, tally.traffic.bytes)
+  }
+}
+
 fn line_part(allotted: Supply, line_bytes: Total, tally: Tally) -> Supply {
   proved require tally.instances.size > 0 and line_bytes <= tally.traffic.bytes
+  claim result == part_of(allotted, line_bytes, tally)
 
   if tally.traffic.bytes == 0 { return allotted / tally.instances.size }
   allotted.mul_div(line_bytes, tally.traffic.bytes, :floor) else never

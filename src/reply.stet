@@ -142,21 +142,53 @@ fn limit_line(entry: OperationLimit) -> Text {
   "{rate_text(entry.rate)} {entry.limit} {entry.name}\n"
 }
 
-// The lowest rate and the lowest limit, which may be those of different operations.
+// True if these are the lowest rate and the lowest limit, which may be those of different
+// operations.
+spec fn are_defaults(rate: Rate, limit: Bytes, left_out: [OperationLimit]) -> Bool {
+  if left_out.is_empty() { return rate == 0 and limit == 0 }
+  (every entry in left_out { rate <= entry.rate and limit <= entry.limit })
+    and (any entry in left_out { entry.rate == rate })
+    and any entry in left_out { entry.limit == limit }
+}
+
 fn defaults_for(left_out: [OperationLimit]) -> (Rate, Bytes) {
+  claim are_defaults(result.0, result.1, left_out)
+
   rate = left_out.min_by(entry => entry.rate)?.rate else 0
   limit = left_out.min_by(entry => entry.limit)?.limit else 0
   (rate, limit)
 }
 
-// The reply that lists the first `count` entries, and has defaults for the others.
+// True if `text` lists the first `count` entries exactly, and has the defaults for the others.
+spec fn lists_first(text: Str, header: Str, entries: [OperationLimit], count: Int) -> Bool {
+  0 <= count <= entries.size and any defaults: (Rate, Bytes) {
+    lines = entries[..count].flat_map(
+      entry => "{rate_text(entry.rate)} {entry.limit} {entry.name}\n".bytes
+    )
+    are_defaults(defaults.0, defaults.1, entries[count..])
+      and text == "{header} {rate_text(defaults.0)} {defaults.1}\n".bytes + lines
+  }
+}
+
+spec fn tells_limits(text: Str, header: Str, entries: [OperationLimit]) -> Bool {
+  any count: Size { lists_first(text, header, entries, count) }
+}
+
 fn limits_text(header: Str, entries: [OperationLimit], count: Size) -> Text {
   require count <= entries.size
+  claim lists_first(result, header, entries, count)
 
   (rate, limit) = defaults_for(entries[count..])
   var text = "{header} {rate_text(rate)} {limit}\n"
   for entry in entries[..count] { text.add(limit_line(entry)) }
   text
+}
+
+fn largest_first(entries: [OperationLimit]) -> List<OperationLimit> {
+  claim is_permutation(result, entries)
+  claim every at in 1..result.size { result[at - 1].limit >= result[at].limit }
+
+  entries.sorted_by(entry => -entry.limit)
 }
 
 // How many lines from the start fit in `room`.
@@ -175,8 +207,15 @@ fn lines_within(entries: [OperationLimit], room: Int) -> Size {
 
 // Tells an instance its rates and byte limits for the round after this one.
 pub fn limits(id: u64, time: RoundTime, entries: [OperationLimit], request_size: Size) -> Text {
+  claim result.size <= max_size
+  claim tells_limits(
+    result,
+    "limits {id} {time.round} {time.left_ms} {time.length_ms}",
+    largest_first(entries),
+  )
+
   header = "limits {id} {time_fields(time)}"
-  falling = entries.sorted_by(entry => -entry.limit)
+  falling = largest_first(entries)
   room = min(max_size, 3 * request_size)
 
   // The defaults' size depends on what's left out, so lines are dropped until those fit too.

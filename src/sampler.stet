@@ -7,10 +7,10 @@ import ./census { Operation }
 import ./config { Config }
 import ./grants { Grants, Rate, full_rate }
 import ./history { MinimumTraces, Sample }
-import ./limits { Headroom, limit_for }
+import ./limits { Headroom, headroom_weight, limit_for, part_of }
 import ./report { Name, Report }
 import ./rounds { Round }
-import ./shares { Bytes }
+import ./shares { Bytes, part_by_weight }
 import ./team { Team, has_every_line, is_counted }
 
 // Only proofs have `config`, which it was started with.
@@ -39,7 +39,7 @@ pub type Sampler {
   claim every team in @teams { team.last_closed == @round - 1 }
   // The headroom is this plan's, for the teams that it counted.
   claim @headroom.bytes == @grants.unallotted()
-  claim @headroom.total_weight == @teams.sum(team => limits.headroom_weight(team))
+  claim @headroom.total_weight == @teams.sum(team => headroom_weight(team))
   // A team has only its own services' operations.
   claim every at, team in @teams {
     every operation: Operation {
@@ -190,14 +190,41 @@ pub fn Sampler.submit(edit self, report: Report) -> Answer fails Refusal {
   Answer { rates, team: team.name, lines_over_quota }
 }
 
+// The counted line's part of the operation's bytes, plus headroom, or 0 if there's no such line.
+pub spec fn Sampler.limit_due(self, operation: Operation, instance: Str) -> Int {
+  position = @team_positions.get(operation.service) else return 0
+  team = @teams[position]
+  tally = team.closed.tallies.get(operation) else return 0
+  line_bytes = tally.instances.get(instance) else return 0
+  part_of(@grants.allotted(operation), line_bytes, tally) + @line_headroom(team)
+}
+
+spec fn Sampler.team_headroom(self, team: Team) -> Int {
+  total_weight = @teams.sum(other => headroom_weight(other))
+  part_by_weight(@grants.unallotted(), headroom_weight(team), total_weight)
+}
+
+spec fn Sampler.line_headroom(self, team: Team) -> Int {
+  part_by_weight(@team_headroom(team), 1, team.closed.lines)
+}
+
 // An instance's byte limit for an operation, in the round that this plan's rates are for.
 pub fn Sampler.limit(self, operation: Operation, instance: Str) -> Bytes {
+  claim result == @limit_due(operation, instance)
+
   position = @team_positions.get(operation.service) else return 0
   limit_for(@teams[position], operation, instance, @grants.allotted(operation), @headroom)
 }
 
 // Puts the sender's limit beside each of the rates that its report was answered with.
 pub fn Sampler.with_limits(self, report: Report, rates: [OperationRate]) -> List<OperationLimit> {
+  claim result.size == rates.size and every at, entry in result {
+    operation = Operation { service: report.service, name: entry.name }
+    entry.name == rates[at].name
+      and entry.rate == rates[at].rate
+      and entry.limit == @limit(operation, report.instance)
+  }
+
   rates.map(entry => {
     operation = Operation { service: report.service, name: entry.name }
     OperationLimit { name: entry.name, rate: entry.rate, limit: @limit(operation, report.instance) }
