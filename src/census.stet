@@ -43,6 +43,7 @@ pub type Census {
   claim @tallies.size <= max_operations and @lines <= @max_lines
   claim @lines == @tallies.values().sum(tally => tally.instances.size)
   claim every _, tally in @tallies { tally.traffic.bytes == tally.instances.values().sum() }
+  claim every _, tally in @tallies { tally.traffic.requests > 0 or tally.traffic.bytes == 0 }
   claim every method { @max_lines == old @max_lines }
 
 pub type Outcome = counted | repeat | over_quota

@@ -60,6 +60,8 @@ pub type Grants {
         and grant.demand == application.needs.operations[at].demand
     }
   }
+  claim @by_operation.values().sum(grant => grant.bytes)
+    == @applications.sum(application => @bytes_for(application).sum())
   // Nothing is left over while an operation could use it.
   claim @by_operation.values().sum(grant => grant.bytes) == @budget.bytes
     or every _, grant in @by_operation { grant.bytes == grant.demand }
@@ -197,6 +199,13 @@ pub fn Grants.allotted(self, operation: Operation) -> Supply {
   @by_operation.get(operation)?.bytes else 0
 }
 
+// What's left of the budget once every team has its bytes.
+pub spec fn Grants.spare_bytes(self) -> Int {
+  @budget.bytes - @applications.sum(application => @bytes_for(application).sum())
+}
+
 pub fn Grants.unallotted(self) -> Supply {
+  claim result == @spare_bytes()
+
   @budget.bytes - @by_operation.values().sum(grant => grant.bytes)
 }

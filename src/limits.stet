@@ -11,6 +11,13 @@ pub data Headroom { bytes: Supply, total_weight: Int }
 
 // A team with no counted line has nobody to give headroom to.
 pub fn headroom_weight(team: Team) -> Int {
+  claim result
+    == if team.closed.tallies.values().sum(tally => tally.instances.size) == 0 {
+      0
+    } else {
+      Int(team.weight)
+    }
+
   if team.closed.lines > 0 { team.weight } else { 0 }
 }
 

@@ -3,7 +3,9 @@
 // During round N, instances report their counts for round N - 1, and are told their rates for
 // round N + 1. The plan behind those rates is made once, as round N begins. So every instance gets
 // its rates from the same plan, and they all change over together, however they time their reports.
-import ./census { Operation }
+part limit_promises
+
+import ./census { Operation, Tally, Total }
 import ./config { Config }
 import ./grants { Grants, Rate, full_rate }
 import ./history { MinimumTraces, Sample }
@@ -38,7 +40,7 @@ pub type Sampler {
   }
   claim every team in @teams { team.last_closed == @round - 1 }
   // The headroom is this plan's, for the teams that it counted.
-  claim @headroom.bytes == @grants.unallotted()
+  claim @headroom.bytes == @grants.spare_bytes()
   claim @headroom.total_weight == @teams.sum(team => headroom_weight(team))
   // A team has only its own services' operations.
   claim every at, team in @teams {
@@ -140,6 +142,13 @@ pub fn Sampler.submit(edit self, report: Report) -> Answer fails Refusal {
   claim if fails { identical(self, old self) }
   claim @round == old @round and identical(@grants, old @grants)
 
+  // No request changes a limit of this round.
+  claim every operation: Operation {
+    every instance: Text {
+      @limit_due(operation, instance) == (old self).limit_due(operation, instance)
+    }
+  }
+
   // Sending a line again leaves its operation's traffic and trace size as they were.
   claim every at, team in old @teams {
     every operation: Operation {
@@ -201,7 +210,7 @@ pub spec fn Sampler.limit_due(self, operation: Operation, instance: Str) -> Int 
 
 spec fn Sampler.team_headroom(self, team: Team) -> Int {
   total_weight = @teams.sum(other => headroom_weight(other))
-  part_by_weight(@grants.unallotted(), headroom_weight(team), total_weight)
+  part_by_weight(@grants.spare_bytes(), headroom_weight(team), total_weight)
 }
 
 spec fn Sampler.line_headroom(self, team: Team) -> Int {

@@ -281,6 +281,7 @@ pub spec fn Team.asks_for(
   max_minimum: Bytes,
 ) -> Bool {
   application.needs.weight == @weight
+    and application.operations == @closed.tallies.keys()
     and (every operation: Operation {
       application.operations.has(operation) == @closed.tallies.has(operation)
     })
