@@ -10,21 +10,16 @@ import ./team { Team }
 pub data Headroom { bytes: Supply, total_weight: Int }
 
 // A team with no counted line has nobody to give headroom to.
-pub fn headroom_weight(team: Team) -> Int {
-  claim result
-    == if team.closed.tallies.values().sum(tally => tally.instances.size) == 0 {
-      0
-    } else {
-      Int(team.weight)
-    }
-
-  if team.closed.lines > 0 { team.weight } else { 0 }
+pub spec fn headroom_weight(team: Team) -> Int {
+  if team.closed.lines == 0 { 0 } else { team.weight }
 }
 
 pub fn Headroom.new(bytes: Supply, teams: [Team]) -> Headroom {
+  claim result.bytes == bytes and result.total_weight == teams.sum(team => headroom_weight(team))
   claim every team in teams { headroom_weight(team) <= result.total_weight }
 
-  Headroom { bytes, total_weight: teams.sum(team => headroom_weight(team)) }
+  total_weight = teams.sum(team => if team.closed.lines > 0 { Int(team.weight) } else { 0 })
+  Headroom { bytes, total_weight }
 }
 
 fn Headroom.per_line(self, team: Team) -> Supply {

@@ -161,17 +161,28 @@ fn defaults_for(left_out: [OperationLimit]) -> (Rate, Bytes) {
 
 // True if `text` lists the first `count` entries exactly, and has the defaults for the others.
 spec fn lists_first(text: Str, header: Str, entries: [OperationLimit], count: Int) -> Bool {
-  0 <= count <= entries.size and any defaults: (Rate, Bytes) {
-    lines = entries[..count].flat_map(
-      entry => "{rate_text(entry.rate)} {entry.limit} {entry.name}\n".bytes
-    )
-    are_defaults(defaults.0, defaults.1, entries[count..])
-      and text == "{header} {rate_text(defaults.0)} {defaults.1}\n".bytes + lines
+  0 <= count <= entries.size and any rate: Rate {
+    any limit: Bytes {
+      are_defaults(rate, limit, entries[count..])
+        and text == "{header} {rate_text(rate)} {limit}\n".bytes + as_lines(entries[..count])
+    }
   }
+}
+
+spec fn as_lines(entries: [OperationLimit]) -> [u8] {
+  entries.flat_map(entry => "{rate_text(entry.rate)} {entry.limit} {entry.name}\n".bytes)
 }
 
 spec fn tells_limits(text: Str, header: Str, entries: [OperationLimit]) -> Bool {
   any count: Size { lists_first(text, header, entries, count) }
+}
+
+fn limit_lines(entries: [OperationLimit]) -> Text {
+  claim result == as_lines(entries)
+
+  var lines = ""
+  for entry in entries { lines.add(limit_line(entry)) }
+  lines
 }
 
 fn limits_text(header: Str, entries: [OperationLimit], count: Size) -> Text {
@@ -179,9 +190,7 @@ fn limits_text(header: Str, entries: [OperationLimit], count: Size) -> Text {
   claim lists_first(result, header, entries, count)
 
   (rate, limit) = defaults_for(entries[count..])
-  var text = "{header} {rate_text(rate)} {limit}\n"
-  for entry in entries[..count] { text.add(limit_line(entry)) }
-  text
+  "{header} {rate_text(rate)} {limit}\n{limit_lines(entries[..count])}"
 }
 
 fn largest_first(entries: [OperationLimit]) -> List<OperationLimit> {
