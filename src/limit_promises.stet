@@ -83,9 +83,6 @@ proof fn operation_limits_fit(sampler: Sampler, at: Int, operation: Operation, t
     sampler.limit_due(operation, line.key) == part_of(allotted, line.value, tally) + headroom
   }
 
-  prove sampler.operation_limits(operation, tally)
-    == lines.sum(line => part_of(allotted, line.value, tally) + headroom)
-  sum_bounds(lines, _ => headroom, headroom, headroom)
   prove lines.sum(line => part_of(allotted, line.value, tally) + headroom)
     == lines.sum(line => part_of(allotted, line.value, tally)) + headroom * lines.size
 }
@@ -96,6 +93,7 @@ proof fn line_parts_fit(allotted: Int, tally: Tally) {
 
   lines = tally.instances.entry_list()
   if tally.traffic.bytes == 0 {
+    // With no requests, the lines weigh the same.
     parts_fit_whole(allotted, lines.map(_ => 1))
   } else {
     parts_fit_whole(allotted, lines.map(line => Int(line.value)))
@@ -109,17 +107,7 @@ proof fn parts_fit_whole(bytes: Int, weights: [Int]) {
   claim weights.sum(weight => part_by_weight(bytes, weight, weights.sum())) <= bytes
 
   total = weights.sum()
-  prove every weight in weights {
-    total * part_by_weight(bytes, weight, total) <= bytes * weight
-  }
-
   sum_le(weights, weight => total * part_by_weight(bytes, weight, total), weight => bytes * weight)
-  sum_scaled(
-    weights,
-    total,
-    weight => part_by_weight(bytes, weight, total),
-    weight => total * part_by_weight(bytes, weight, total),
-  )
   prove weights.sum(weight => bytes * weight) == bytes * total
 }
 
