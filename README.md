@@ -1,6 +1,6 @@
 # Trace sampling budget
 
-A UDP server that tells each service what share of its requests to record. It divides one storage budget among teams by weight, passes unused allowance along, and gives every operation a minimum so that quiet ones stay visible. It keeps nothing on disk, and nobody signs in, so run it on a private network.
+A UDP server that tells each service what share of its requests to record. It divides one storage budget among teams by weight, passes unused allowance along, and gives every operation a minimum so that quiet ones stay visible. It can also give each instance byte limits, which hold the budget in a surge. It keeps nothing on disk, and nobody signs in, so run it on a private network.
 
 ## Try it
 
@@ -28,6 +28,12 @@ The first reply's rates are 0, since the plan doesn't know this instance yet. Th
     0.0495 POST /orders
     1 POST /refunds
 
+With `metered` in place of `report`, the reply also says at how many bytes to stop:
+
+    limits 7 179935201 6400 10000 0 0
+    0.0495 990000 POST /orders
+    1 10000 POST /refunds
+
 ## Config
 
 | Field | Means | Range | Default |
@@ -41,7 +47,7 @@ The first reply's rates are 0, since the plan doesn't know this instance yet. Th
 
 The file is read once. The exit code is 2 for a bad option or config, and 0 after SIGTERM.
 
-A line that's over a quota (NOTES.md) isn't counted, and earns no rate. In each round, the log has one line for each team that this happens to. If the team's instances times their operations come to more than `lines_per_team`, raise it.
+A line that's over a quota (NOTES.md) isn't counted, and earns no rate or limit. In each round, the log has one line for each team that this happens to. If the team's instances times their operations come to more than `lines_per_team`, raise it.
 
     team payments is over a quota, starting with a line from checkout
 
@@ -53,7 +59,9 @@ A line that's over a quota (NOTES.md) isn't counted, and earns no rate. In each 
 4. A team pays its operations' minimums first, out of all that it gets, and divides the rest among them by weight. If it can't pay them all, it divides its bytes among the minimums by weight. An operation's weight is 1, plus 1 for each whole percent of its requests that failed in its worst recent round, up to 10.
 5. An operation's **rate** is its bytes over its demand, rounded down to nine places.
 
-The budget limits what's allotted for the estimated demand. If traffic jumps, more is recorded until the rates follow, three rounds later.
+The budget limits what's allotted for the estimated demand. If traffic jumps, more is recorded until the rates follow, three rounds later, unless instances use [byte limits](#byte-limits).
+
+**Many idle or unused routes can starve a small budget.** Each is allotted a trace that may never be recorded, and they have no joint cap. With example.json, 300 lines of `0 0 5000` take a busy operation beside them from rate 0.05 to 0.00017, though other teams keep their guaranteed shares. A longer `round_seconds` helps, since a round then has more bytes, and each such route still takes one trace.
 
 ## Protocol
 
@@ -77,11 +85,36 @@ A request is one datagram of lines, with single spaces between fields:
 | `error ID unknown-service` | The service isn't in the config. |
 | `error ID bad-line NUMBER` | Nothing in the report was counted. The header is line 1. |
 
-A datagram that doesn't begin with `report ID` gets no reply.
+A datagram that doesn't begin with `report ID` or `metered ID` gets no reply.
 
 A reply is at most 1,200 bytes. `DEFAULT` is for the operations **of that report** which didn't fit, and is the lowest of their rates. To get their exact rates, send their lines again in a smaller report. An operation that the instance didn't report has rate 0.
 
 An instance should report at a random point in the first half of each round, list every operation even if its count is 0, and send again until it gets a reply. **Give a realistic `TRACE_BYTES` with a count of 0.** Until the server has seen a call, it sets aside one trace of the largest size that any instance gave. If the reply leaves operations out, it should send those lines again until each is listed, since the default can be far too low. It can split its lines over any number of reports. Once a line is counted, the instance's later ones about that operation are ignored for the round, so repeats are always safe.
+
+## Byte limits
+
+`metered ID SERVICE INSTANCE ROUND` is a report with another first word. It has the same lines, counting, quotas, log, and `clock` and `error` replies. In place of `rates`, it gets:
+
+    limits ID N LEFT_MS LENGTH_MS DEFAULT_RATE DEFAULT_LIMIT
+    RATE LIMIT OPERATION
+    …
+
+`LIMIT` is whole bytes, for this instance and this operation, in the round that the rate is for. Sample at the rate, and start no more traces of the operation once its recorded bytes in that round are **over** the limit. So even a limit of 0 allows one sampled trace. A later reply replaces a limit, and never adds to it.
+
+**If every instance obeys its limits, a round stores at most the budget plus one trace for each counted line.** For that, count a trace's bytes as it starts. If you count them only when it ends, every trace that's still running at the limit goes over it too.
+
+Limits come from the lines that were counted in the round before, under either word. Without such a line, the rate and the limit are 0. Otherwise the limit is the sum of two parts, in which every division rounds down:
+1. The line's part of the operation's allotted bytes, in proportion to its `REQUESTS` times `TRACE_BYTES`. If none of the operation's lines had requests, their parts are equal.
+2. **Headroom**, so that traffic can grow while there's budget to spare. The unallotted bytes are divided by weight among the teams that had a line counted, and each team's part equally among its lines. It changes no rate.
+
+An exact limit covers its line's bytes at its rate, so steady traffic isn't cut short. **Uneven traffic records somewhat less under limits,** since an instance that gets busier stops at its limit, and can't use what a quieter one leaves.
+
+Lines go largest limit first, with ties in the request's order. A reply lists as many as fit in 1,200 bytes, and in three times the request's size. The defaults are the lowest rate and the lowest limit among the operations that it leaves out, and apply to each of them. With none left out, they're `0 0`. One new operation makes a crowded reply's defaults `0 0` too, so send the left-out lines again until each is listed. A line that's sent alone always is.
+
+**To change over:**
+1. Upgrade the server first, since an older one doesn't answer `metered`. As after any restart, recording stops for a round or two.
+2. Change instances at any pace, to send `metered`, read `limits` and count their recorded bytes. One that keeps its name misses no round, and a line that's sent under both words counts once.
+3. Instances that still send `report` get the same replies as before. Nothing stops those in a surge, so the promise holds only once the last has changed over.
 
 ## What's proved, and what's tested
 
@@ -91,18 +124,21 @@ The proofs run from a report that has been read to the text of its reply. They h
 - **The budget.** A plan's bytes never add up to more than the budget, and none are left over while there's demand for them. No operation's are more than its demand, and its rate is the highest that fits in them at that demand.
 - **Guaranteed shares.** Each team gets its own if it can use it, whatever the others ask for.
 - **Minimums.** An operation is allotted its minimum if all minimums fit in the reserve, or if its own team's fit in that team's part of the reserve and guaranteed share together. If one is cut, its team got at least that much, none of the team's operations got more than a minimum, and no team got more than its minimums plus its guaranteed share. An operation always gets its minimum, or its part of its team's bytes by weight if that's less. While its team's minimums fit, an operation with at most `minimum_traces` requests in each recent round, or none at all, has rate 1 in the plan if its demand is within the cap.
-- **Replies.** A known service's report about the last round is always answered with rates. A listed rate is exactly the plan's if that instance was counted for the operation in the round before, and otherwise 0. The default is no higher than any rate that it stands for. It may be lower, so an operation that's left out of a reply can record less than its minimum unless its line is sent again.
+- **Replies.** A known service's report about the last round is always answered with rates, and with limits too if it's `metered`. A listed rate is exactly the plan's if that instance was counted for the operation in the round before, and otherwise 0. The default is no higher than any rate that it stands for. It may be lower, so an operation that's left out of a reply can record less than its minimum unless its line is sent again.
+- **Limits.** A listed limit is exactly the sum of the two parts above, or 0 if the instance wasn't counted for the operation in the round before. No request changes a limit during a round, and the limits of all counted lines add up to no more than the budget. Each covers its counted line's bytes at its rate, rounded down. A reply lists the largest first, and its defaults are the lowest rate and the lowest limit of the rest.
 - **Bad input.** No datagram makes the code that answers it panic, and no reply is over 1,200 bytes.
 
 Only tested:
-- That an instance which reads the replies gets what was meant. Generated fleets, in generated configs, add up what they're told, default rates included, and set it against the budget. They check the shares and minimums too, all from a log of what they sent.
-- Reading reports and the config, and the choice of what to leave out of a reply.
+- That an instance which reads the replies gets what was meant. Generated fleets, in generated configs, add up what they're told, default rates included, and set it against the budget. They check the shares, minimums and limits too, all from a log of what they sent.
+- Reading reports and the config, and the choice of what to leave out of a reply. That includes that `limits` lists as many lines as fit, keeps ties in order, and always lists a line that's sent alone.
 - The weight for errors, and that shares beyond the guaranteed ones follow the weights. The division is compared with dealing out bytes one at a time.
 - That an idle operation is forgotten after exactly six unreported rounds.
 - That the log has one line in a round for each team that's over a quota, whatever other teams send.
 - That a reply is at most three times the size of its request.
 - Keeping time, and that a restart gives out no bytes for a round that was already planned.
-- The largest sizes, in test/fleet.py and test/line_quota.py. Measured by hand, a team that fills the default quotas (NOTES.md) in every round takes about 85 MB, and 10 ms to plan. At 2,000,000 lines, it takes about 530 MB and 55 ms.
+- The largest sizes, in test/fleet.py and test/line_quota.py. Measured by hand, a team that fills the default quotas (NOTES.md) in every round takes 90 to 105 MB, 10 ms to plan, and 0.3 s of each round to answer, in full datagrams with the longest names. At 2,000,000 lines, it takes 570 to 650 MB, 55 ms and 3 s. Either word costs about the same, since each line's bytes are kept for both.
+
+The server can't see what instances record, so obeying a limit is up to them.
 
 ## The source
 
@@ -113,3 +149,4 @@ Only tested:
 | sampler, team | the state, and the turn from one round to the next |
 | census, history | one round's counts, and the estimate from several |
 | shares, plan, grants | division by weight, the plan in bytes, and its rates |
+| limits, limit_promises | each counted line's byte limit, and the proofs of what limits promise |
