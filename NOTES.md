@@ -1,7 +1,8 @@
 # Notes
 
 ## Open questions
-- **Do traces that are still running count against a limit?** An instance stops once its *recorded* bytes are over the limit. If it counts a trace only when it ends, all those that are running by then go over too, and not just one. So README.md tells instances to count a trace as it starts, and says that the promise depends on that.
+- **Who gets a limit that two instances ask for?** Taking over, as the ticket words it, gives `OLD`'s limit to `OLD` and to every instance that names it, which breaks rule 9. So the first to ask by `metered` holds it for the round, and the others get `0 0`, even `OLD` itself. A replacement gains nothing in a round in which `OLD` has already asked. Closing that gap would take a way for `OLD` to give a limit back.
+- **Should a rate under `report` go to only one instance too?** It doesn't now. Rule 6 is about rates at the estimated demand, and instances that divide the same traffic record no more for sharing a rate. But if several that name one `OLD` bring more traffic, they record more, as in any surge under `report`.
 
 ## Rules that must always hold
 1. Allotted bytes never add up to more than the budget, whatever sizes are reported, and no round has rates from two plans.
@@ -15,15 +16,23 @@
 9. The limits given for one round, over all instances and operations, never add up to more than the budget, whatever is sent or sent again.
 10. No default is higher than a rate or a limit that it stands for.
 11. An instance's exact limit covers its counted line's bytes at its rate, rounded down, so steady traffic isn't cut short.
+12. A fleet that never sends `OLD` gets exactly the replies that it got before there was such a field.
+13. Naming `OLD` never changes the measured demand.
+14. Nothing is taken over from another service.
 
 ## Other rules
-- Nobody signs in. Anyone who can reach the port can report as any service in the config. That can change the rates and limits of the service's team, and use up what other teams would have borrowed or had as headroom, but it can't touch their guaranteed shares.
+- Nobody signs in. Anyone who can reach the port can report as any service in the config. That can change the rates and limits of the service's team, take over its instances' limits, and use up what other teams would have borrowed or had as headroom, but it can't touch their guaranteed shares.
 - Minimums come before guaranteed shares only up to the reserve, and always before borrowing.
 - The cap on a minimum holds for idle and never-called operations too, and leaves demand as it is. So a rare operation is promised rate 1 only while its demand is within the cap.
 - Errors give an operation more weight only inside its own team. They never move bytes between teams.
 - A reply is one datagram with safe defaults, and instances send left-out lines again.
-- An instance gets a rate above 0 only for an operation that it also reported in the round before, since the plan has no bytes for traffic that it didn't count. So a new instance, or one whose report was lost, goes without for a round more, and a restart of the server stops recording for a round or two.
-- An instance whose name lasts only a round records nothing, though its traffic is allotted bytes.
+- An instance gets a rate above 0 only for an operation that it, or the `OLD` that it names, was counted for in the round before, since the plan has no bytes for traffic that it didn't count. So a new instance that replaces none, or one whose report was lost, goes without for a round more, and a restart of the server stops recording for a round or two.
+- An instance whose name lasts only a round records nothing unless it takes over, though its traffic is allotted bytes.
+- For each operation, a sender is answered from its own line of the round before, or if it has none, from `OLD`'s. Its new lines count under its own name. An unknown `OLD`, or the sender's own name, has no effect.
+- A counted line's limit goes to one instance in a round: the first whose `metered` request is answered from that line. Any other gets rate 0 as well as limit 0, since a limit of 0 alone allows a trace. That holds even if the limit is 0, or the first reply left the operation to its defaults.
+- A `report`, or a request that gets `clock` or `error`, holds no limit. A `report` gets its rates whoever holds the limits.
+- A line that's over a quota in this round is still answered from the round before, so it can take over and hold a limit.
+- Running traces count against a limit, at the typical `TRACE_BYTES` until they end and their size is known.
 - An operation that nobody reported in the last round is allotted nothing. After six such rounds it's forgotten, and counts as never called.
 - An idle operation's one trace has the average size of the last round in which it was called.
 - An operation that was counted in the last round, and of which the server remembers no call, is planned like an idle one: its demand is one trace, and its weight is 1. That trace's size is the largest `TRACE_BYTES` among its counted lines of that round. A restart forgets every call.
@@ -31,7 +40,7 @@
 - In each round, a team can report 10,000 operations and `lines_per_team` lines, and an operation can have 10^14 bytes. A later line isn't counted, so it earns no rate, and the reply doesn't say why.
 - A refused line isn't remembered, so a later one from that instance can count as its first, and isn't a repeat.
 - `metered` is counted, refused and logged just as `report` is. A line that's counted under either word makes later ones repeats under both, and earns a limit.
-- A limit is the line's part of its operation's allotted bytes, by `REQUESTS` times `TRACE_BYTES` (or equally, if no line had requests), plus headroom. It comes from the line that was counted in the round before, and without one it's 0.
+- A limit is the line's part of its operation's allotted bytes, by `REQUESTS` times `TRACE_BYTES` (or equally, if no line had requests), plus headroom. It comes from the sender's or `OLD`'s line that was counted in the round before, and without one it's 0.
 - Headroom is the unallotted bytes, divided by weight among the teams that had a line counted, and then equally among each team's lines. It isn't an allotment and changes no rate. A limit only stops what a rate would have recorded, so rule 6, which is about rates at the estimated demand, holds as before.
 - Each division behind a limit rounds down, and the odd bytes go to nobody.
 - The log has exactly one line in a round for each team that had a line refused, for any quota. It names the team, and the service of the first refused line.
