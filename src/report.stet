@@ -1,6 +1,6 @@
 // Reads the one kind of request, which is an instance's counts for one round:
 //
-//     report ID SERVICE INSTANCE ROUND
+//     report ID SERVICE INSTANCE ROUND [OLD]
 //     REQUESTS ERRORS TRACE_BYTES OPERATION
 //     …
 //
@@ -20,14 +20,15 @@ pub data Count { requests: Requests, errors: Requests, trace_bytes: TraceBytes }
 
 pub type Verb = report | metered
 
-// `id` is only there to be echoed. `counts` has the operations by name, in the order of their
-// lines.
+// `id` is only there to be echoed. `replaces` is OLD, the instance that the sender takes over from.
+// `counts` has the operations by name, in the order of their lines.
 pub data Report {
   verb: Verb,
   id: u64,
   service: Name,
   instance: Name,
   round: Int,
+  replaces: Name?,
   counts: Map<Text, Count>,
 }
 
@@ -51,13 +52,20 @@ fn parse_name(field: [u8]) -> Name? { Name.of(try field.utf8()) }
 fn parse_number(field: [u8]) -> Int? { Int.of(try field.to_u64()) }
 
 fn parse_header(verb: Verb, id: u64, fields: [[u8]]) -> Report? {
-  [service, instance, round] = fields else return none
+  [service, instance, round, ..] = fields else return none
+  replaces: Name? = match fields[3..] {
+    [] => none
+    [name] => try parse_name(name)
+    else => return none
+  }
+
   Report {
     verb,
     id,
     service: try parse_name(service),
     instance: try parse_name(instance),
     round: try parse_number(round),
+    replaces,
     counts: Map(),
   }
 }

@@ -30,6 +30,19 @@ test "a metered request is a report with another first word" {
   expect parse("{each("Metered", "meter", "limits")} {rest}") fails :not_a_report
 }
 
+test "the header may end with the instance that the sender replaces" {
+  header = "{each("report", "metered")} 7 shop web-9 42"
+  name = each("web-1", "web-9", "2", "n".repeat(64))
+  plain = parse("{header}\n1 0 10 pay")
+  expect plain.replaces is none
+  expect parse("{header} {name}\n1 0 10 pay") == Report { ..plain, replaces: Name(name) }
+}
+
+test "a malformed name there, or a field after it, is a bad header" {
+  ending = each("", "n".repeat(65), "é", "web-1\r", " web-1", "web-1 ", "web-1 web-2")
+  expect parse("{each("report", "metered")} 7 a b 1 {ending}\n1 0 10 pay") fails :bad_line(7, 1)
+}
+
 test "the largest values are accepted" {
   name = "n".repeat(64)
   line = "1000000000 1000000000 1000000000 {"o".repeat(200)}"
@@ -43,7 +56,7 @@ test "a datagram that doesn't begin with the verb and an id isn't a report" {
 }
 
 test "a bad header is line 1" {
-  rest = each("", " a b", " a b 1 2", " a  1", " a b -1", " é b 1", " a b 9223372036854775808")
+  rest = each("", " a b", " a b 1 2 3", " a  1", " a b -1", " é b 1", " a b 9223372036854775808")
   expect parse("report 7{rest}") fails :bad_line(7, 1)
   expect parse("report 7 a {"n".repeat(65)} 1") fails :bad_line(7, 1)
 }
