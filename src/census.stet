@@ -58,6 +58,11 @@ pub fn Census.has(self, operation: Operation, instance: Str) -> Bool {
   @tallies.get(operation) is some(tally) and tally.instances.has(instance)
 }
 
+// Where an instance's line comes among those that were counted for the operation.
+pub fn Census.line_position(self, operation: Operation, instance: Str) -> Int? {
+  (try @tallies.get(operation)).instances.position(instance)
+}
+
 pub fn Census.traffic(self, operation: Operation) -> Traffic {
   @tallies.get(operation)?.traffic else Traffic {}
 }
