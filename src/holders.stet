@@ -11,6 +11,13 @@ data Row { is_held: List<Bool> = [], successors: Map<Int, Text> = Map() }
 // Every call has to pass the same census for an operation, which is the one behind the plan.
 pub type Holders { rows: Map<Operation, Row> = Map() }
 
+// Who holds the limit of `owner`'s line, if anyone does.
+pub spec fn Holders.holder(self, census: Census, operation: Operation, owner: Str) -> Str? {
+  position = try census.line_position(operation, owner)
+  row = try @rows.get(operation)
+  if row.is_held.get(position) == true { row.successors.get(position) else owner } else { none }
+}
+
 pub fn Holders.new() -> Holders { Holders {} }
 
 // Gives `sender` the limit of `owner`'s line, if there is one and nobody holds it yet. Returns true

@@ -4,8 +4,8 @@ import ./examples { example, orders }
 import ./rounds { Round, RoundTime }
 import ./server { Server }
 
-const first: Round = 179_935_200
-const second: Round = first + 1
+pub const first: Round = 179_935_200
+pub const second: Round = first + 1
 
 const web_1 = "checkout web-1"
 const web_2 = "checkout web-2"
@@ -15,7 +15,7 @@ fn request(round: Round, sender: Str, lines: Str, verb: Str = "metered") -> Text
   "{verb} 7 {sender} {round - 1}\n{lines}"
 }
 
-fn answer(edit server: Server, round: Round, datagram: Str) -> Text {
+pub fn answer(edit server: Server, round: Round, datagram: Str) -> Text {
   time = RoundTime { round, left_ms: 6400, length_ms: 10_000 }
   server.answer(datagram, time) else panic("no reply")
 }

@@ -5,10 +5,11 @@
 // its rates from the same plan, and they all change over together, however they time their reports.
 part limit_promises
 
-import ./census { Operation, Tally, Total }
+import ./census { Census, Operation, Tally, Total }
 import ./config { Config }
 import ./grants { Grants, Rate, full_rate }
 import ./history { MinimumTraces, Sample }
+import ./holders { Holders }
 import ./limits { Headroom, headroom_weight, limit_for, part_of }
 import ./report { Name, Report }
 import ./rounds { Round }
@@ -24,6 +25,7 @@ pub type Sampler {
   pub readonly round: Round,
   pub readonly grants: Grants,
   headroom: Headroom,
+  holders: Holders,
 }
   claim every _, position in @team_positions { position < @teams.size }
   // The budget, the minimum, the teams and their quota of lines are always the config's.
@@ -79,6 +81,7 @@ pub fn Sampler.new(config: Config) -> Sampler {
     team_positions: config.team_positions(),
     round: 0,
     headroom: Headroom(first_plan.unallotted(), teams),
+    holders: Holders(),
     grants: first_plan,
     teams,
   }
@@ -110,14 +113,26 @@ pub fn Sampler.advance(edit self, round: Round) {
   applications = @teams.map(team => team.application(@minimum_traces, max_minimum))
   @grants = Grants(@grants.budget, applications)
   @headroom = Headroom(@grants.unallotted(), @teams)
+  @holders = Holders()
 }
 
-// The plan has no bytes for the traffic of an instance that it didn't count. If those got a rate,
-// a plan that was made from a tenth of the fleet, as after a restart, would be overspent tenfold.
-fn rate_for(grants: Grants, team: Team, operation: Operation, instance: Str) -> Rate {
-  claim result == if team.closed.has(operation, instance) { grants.rate(operation) } else { 0 }
+// The instance whose line in `closed` a report is answered from, if there is one.
+fn line_owner(closed: Census, operation: Operation, report: Report) -> Str? {
+  if closed.has(operation, report.instance) { return report.instance }
+  if report.replaces is some(name) and closed.has(operation, name) { name } else { none }
+}
 
-  if team.closed.has(operation, instance) { grants.rate(operation) } else { 0 }
+// The plan has no bytes for traffic that it didn't count. If that got a rate, a plan that was made
+// from a tenth of the fleet, as after a restart, would be overspent tenfold.
+fn rate_for(grants: Grants, team: Team, operation: Operation, report: Report) -> Rate {
+  claim result == if has_line_for(team, operation, report) { grants.rate(operation) } else { 0 }
+
+  if line_owner(team.closed, operation, report) is none { 0 } else { grants.rate(operation) }
+}
+
+spec fn has_line_for(team: Team, operation: Operation, report: Report) -> Bool {
+  team.closed.has(operation, report.instance)
+    or (report.replaces is some(name) and team.closed.has(operation, name))
 }
 
 pub spec fn Sampler.accepts(self, report: Report) -> Bool {
@@ -125,12 +140,12 @@ pub spec fn Sampler.accepts(self, report: Report) -> Bool {
 }
 
 // True if `rates` has the report's operations in order, each with its rate in the plan if the plan
-// counted this instance, and otherwise with 0.
+// counted this instance or the one that it replaces, and otherwise with 0.
 pub spec fn Sampler.answers(self, report: Report, rates: [OperationRate]) -> Bool {
   position = @team_positions.get(report.service) else return false
   rates.size == report.counts.size and every at, entry in rates {
     operation = Operation { service: report.service, name: entry.name }
-    was_counted = @teams[position].closed.has(operation, report.instance)
+    was_counted = has_line_for(@teams[position], operation, report)
     entry.name == report.counts.key_at(at)
       and entry.rate == if was_counted { @grants.rate(operation) } else { 0 }
   }
@@ -142,7 +157,7 @@ pub fn Sampler.submit(edit self, report: Report) -> Answer fails Refusal {
   claim if fails { identical(self, old self) }
   claim @round == old @round and identical(@grants, old @grants)
 
-  // No request changes a limit of this round.
+  // No request changes a line's limit in this round.
   claim every operation: Operation {
     every instance: Text {
       @limit_due(operation, instance) == (old self).limit_due(operation, instance)
@@ -193,7 +208,7 @@ pub fn Sampler.submit(edit self, report: Report) -> Answer fails Refusal {
   lines_over_quota = team.count(report)
   rates = report.counts.map((name, _) => {
     operation = Operation { service: report.service, name }
-    OperationRate { name, rate: rate_for(@grants, team, operation, report.instance) }
+    OperationRate { name, rate: rate_for(@grants, team, operation, report) }
   })
 
   Answer { rates, team: team.name, lines_over_quota }
@@ -217,7 +232,7 @@ spec fn Sampler.line_headroom(self, team: Team) -> Int {
   part_by_weight(@team_headroom(team), 1, team.closed.lines)
 }
 
-// An instance's byte limit for an operation, in the round that this plan's rates are for.
+// The byte limit of an instance's line, in the round that this plan's rates are for.
 pub fn Sampler.limit(self, operation: Operation, instance: Str) -> Bytes {
   claim result == @limit_due(operation, instance)
 
@@ -225,19 +240,77 @@ pub fn Sampler.limit(self, operation: Operation, instance: Str) -> Bytes {
   limit_for(@teams[position], operation, instance, @grants.allotted(operation), @headroom)
 }
 
-// Puts the sender's limit beside each of the rates that its report was answered with.
-pub fn Sampler.with_limits(self, report: Report, rates: [OperationRate]) -> List<OperationLimit> {
-  claim result.size == rates.size and every at, entry in result {
+// Who has been given the limit of `owner`'s line in this round, if anyone has.
+pub spec fn Sampler.holder(self, operation: Operation, owner: Str) -> Str? {
+  @holders.holder(@teams[try @team_positions.get(operation.service)].closed, operation, owner)
+}
+
+spec fn Sampler.was_counted(self, operation: Operation, instance: Str) -> Bool {
+  @team_positions.get(operation.service) is some(at) and @teams[at].closed.has(operation, instance)
+}
+
+// Whose limit a request asks for: OLD's if OLD was counted and the sender wasn't, or else its own.
+pub spec fn Sampler.asked_for(self, report: Report, operation: Operation) -> Str {
+  if report.replaces is some(name)
+      and @was_counted(operation, name)
+      and not @was_counted(operation, report.instance) {
+    name
+  } else {
+    report.instance
+  }
+}
+
+pub spec fn Sampler.sender_holds(self, report: Report, operation: Operation) -> Bool {
+  @holder(operation, @asked_for(report, operation)) is some(holder) and holder == report.instance
+}
+
+pub spec fn Sampler.limit_told(self, report: Report, operation: Operation) -> Int {
+  if not @sender_holds(report, operation) { return 0 }
+  @limit_due(operation, @asked_for(report, operation))
+}
+
+// True if `given` has each of the rates with its limit, or 0 and 0 where the sender holds none.
+pub spec fn Sampler.tells(
+  self,
+  report: Report,
+  rates: [OperationRate],
+  given: [OperationLimit],
+) -> Bool {
+  given.size == rates.size and every at, entry in given {
     operation = Operation { service: report.service, name: entry.name }
     entry.name == rates[at].name
-      and entry.rate == rates[at].rate
-      and entry.limit == @limit(operation, report.instance)
+      and entry.limit == @limit_told(report, operation)
+      and entry.rate == if @sender_holds(report, operation) { rates[at].rate } else { 0 }
+  }
+}
+
+// Returns none if the sender has no line to go by, or another instance holds that line's limit.
+fn Sampler.give_limit(edit self, report: Report, operation: Operation) -> Bytes? {
+  closed = @teams[try @team_positions.get(operation.service)].closed
+  owner = try line_owner(closed, operation, report)
+  if not @holders.hold(closed, operation, owner, report.instance) { return none }
+  @limit(operation, owner)
+}
+
+// Puts the sender's limit beside each of the rates that its report was answered with.
+pub fn Sampler.give_limits(
+  edit self,
+  report: Report,
+  rates: [OperationRate],
+) -> List<OperationLimit> {
+  claim @tells(report, rates, result)
+
+  var given = List<OperationLimit>()
+  for entry in rates {
+    operation = Operation { service: report.service, name: entry.name }
+    given.push(match @give_limit(report, operation) {
+      some(limit) => OperationLimit { name: entry.name, rate: entry.rate, limit }
+      // With any rate above 0, a limit of 0 would still let the sender record a trace.
+      none => OperationLimit { name: entry.name, rate: 0, limit: 0 }
+    })
   }
 
-  rates.map(entry => {
-    operation = Operation { service: report.service, name: entry.name }
-    OperationLimit { name: entry.name, rate: entry.rate, limit: @limit(operation, report.instance) }
-  })
+  given
 }
 
 // These two put the modules' claims together, and say what they mean for one operation.

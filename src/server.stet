@@ -3,7 +3,7 @@ import ./config { Config }
 import ./reply
 import ./report
 import ./rounds { Round, RoundTime }
-import ./sampler { OperationRate, Sampler }
+import ./sampler { OperationLimit, OperationRate, Sampler }
 
 // `last_warned` has the last round in which each team was logged as over a quota.
 pub type Server { sampler: Sampler, last_warned: Map<Text, Round> = Map() }
@@ -23,9 +23,9 @@ pub fn Server.answer(edit self, datagram: [u8], time: RoundTime) -> Text? {
         any rates: List<OperationRate> {
           @sampler.answers(request, rates) and match request.verb {
             :report => result == reply.rates(request.id, time, rates)
-            :metered => {
-              limits = @sampler.with_limits(request, rates)
-              result == reply.limits(request.id, time, limits, datagram.size)
+            :metered => any limits: List<OperationLimit> {
+              @sampler.tells(request, rates, limits)
+                and result == reply.limits(request.id, time, limits, datagram.size)
             }
           }
         }
@@ -60,6 +60,6 @@ pub fn Server.answer(edit self, datagram: [u8], time: RoundTime) -> Text? {
   match request.verb {
     :report => reply.rates(request.id, time, answer.rates)
     :metered =>
-      reply.limits(request.id, time, @sampler.with_limits(request, answer.rates), datagram.size)
+      reply.limits(request.id, time, @sampler.give_limits(request, answer.rates), datagram.size)
   }
 }
