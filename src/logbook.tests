@@ -3,8 +3,15 @@
 
 pub data Key { service: Text, name: Text }
 
-// `round` is the one in which the line arrived.
-pub data Entry { round: Int, key: Key, instance: Text, requests: Int, trace_bytes: Int }
+// `round` is the one in which the line arrived, and `replaces` is its request's OLD.
+pub data Entry {
+  round: Int,
+  key: Key,
+  instance: Text,
+  replaces: Text? = none,
+  requests: Int,
+  trace_bytes: Int,
+}
 
 pub data Estimate { demand: Int, minimum: Int }
 
@@ -17,6 +24,13 @@ pub fn Logbook.has(self, round: Int, key: Key, instance: Str) -> Bool {
 // Only an instance's first line about an operation counts in each round.
 pub fn Logbook.add(edit self, take entry: Entry) {
   if not @has(entry.round, entry.key, entry.instance) { @entries.push(entry) }
+}
+
+// The instance whose rate and limit a line asks for, if either of its names was counted.
+pub fn Logbook.source(self, entry: Entry) -> Text? {
+  if @has(entry.round - 1, entry.key, entry.instance) { return entry.instance }
+  replaced = try entry.replaces
+  if @has(entry.round - 1, entry.key, replaced) { replaced } else { none }
 }
 
 // The estimates behind the plan that's made as `round` begins, with `budget` bytes to divide.

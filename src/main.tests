@@ -121,6 +121,23 @@ test "instances that ask at once in a surge, and ask again, divide just the budg
   })
 }
 
+test "an instance and its replacements that ask at once are given its limit only once" {
+  with_server(() => {
+    _ = limits(next_round(), "search node-0", queries)
+
+    round = next_round()
+    replies = simulate(only: [], () => tasks.map_index(6, n => {
+      reply = send("metered 7 search node-{n % 3} {round - 1} node-0\n{queries}", "client-{n}")
+      copy reply.lines()[1]
+    }))
+
+    expect replies[..3] == replies[3..]
+    expect replies[..3].sorted()
+      == ["0 0 GET /search", "0 0 GET /search", "0.02 1000000 GET /search"]
+    expect limits(next_round(), "search node-2", queries) == "0 0\n0.006666666 333333 GET /search\n"
+  })
+}
+
 test "a copy of a report that arrives in a later round isn't counted" {
   with_server(() => {
     first = next_round()

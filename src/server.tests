@@ -105,23 +105,36 @@ test "the log has each team's first refusal in a round, whatever other teams sen
   }
 }
 
-// The rest of these tests run a fleet, which uses both words, and sees only the text of the
-// replies.
+// The rest of these tests run a fleet, which uses both words, takes over from its own instances,
+// and sees only the text of the replies.
 const billion = 1_000_000_000
 
 // The budget is `digit` followed by `zeros`, so it runs from scarce to plentiful.
 data Setup { digit: Few, zeros: Few, weights: [Weight; 3], reserve: Percent, minimum_traces: Few }
 
 // `counts` has requests and trace sizes, for the operations from number `first` on.
-data Batch { verb: Verb, service: Service, instance: Instance, first: Few, counts: List<(u8, u8)> }
-  where counts.size <= 16
+data Batch {
+  verb: Verb,
+  service: Service,
+  instance: Instance,
+  replaces: Instance? = none,
+  first: Few,
+  counts: List<(u8, u8)>,
+} where counts.size <= 16
 
 // `copy_of` sends an earlier datagram again, which may be from any round. `carry_on` sends the last
-// few batches afresh in each of the next rounds.
-type Step = send(Batch) | copy_of(u8) | carry_on(rounds: Few, is_idle: Bool) | wait(Few)
+// few batches afresh in each of the next rounds. `replace` has an instance name an earlier batch's
+// sender, and send the same lines.
+type Step =
+  | send(Batch)
+  | copy_of(u8)
+  | replace(u8, Instance)
+  | carry_on(rounds: Few, is_idle: Bool)
+  | wait(Few)
 
 // `told` has the highest rate that any instance was given for each operation in this round.
-// `limits` has the highest limit that each instance was given.
+// `limits` has the highest limit that each instance was given, and `first_asked` the first
+// instance that asked for each counted line's.
 type Fleet {
   config: Config,
   server: Server,
@@ -129,6 +142,7 @@ type Fleet {
   log: Logbook = Logbook {},
   told: Map<Key, Int> = Map(),
   limits: Map<(Key, Text), Int> = Map(),
+  first_asked: Map<(Key, Text), Text> = Map(),
 }
 
 fn Fleet.new(setup: Setup) -> Fleet {
@@ -149,6 +163,7 @@ fn Batch.entries(self, round: Round, is_idle: Bool = false) -> List<Entry> {
     round,
     key: Key { service: @service.name, name: (@first + at).zero_pad(200) },
     instance: @instance.name,
+    replaces: @replaces.map(instance => copy instance.name),
     requests: if is_idle { 0 } else { @counts[at].0 },
     trace_bytes: Int(@counts[at].1) + 1,
   })
@@ -167,6 +182,7 @@ fn read_told(fields: [Str]) -> Told {
 fn ask(edit server: Server, now: Round, verb: Verb, entries: [Entry]) -> List<Told>? {
   first = entries.first() else return some([])
   var datagram = "{verb.name} 0 {first.key.service} {first.instance} {first.round - 1}"
+  if first.replaces is some(name) { datagram.add(" {name}") }
   for entry in entries {
     datagram.add("\n{entry.requests} {entry.requests / 30} {entry.trace_bytes} {entry.key.name}")
   }
@@ -198,11 +214,14 @@ fn Fleet.send(edit self, verb: Verb, entries: [Entry]) {
   for at, entry in entries {
     Told { rate, limit } = answers[at]
     expect entry.round == @round
-    expect rate == 0 or @log.has(@round - 1, entry.key, entry.instance)
+    expect rate == 0 or @log.source(entry) is not none
     @told[entry.key] = max(rate, @told.get(entry.key) else 0)
     if limit is some(bytes) {
       line = (entry.key, entry.instance)
       @limits[line] = max(bytes, @limits.get(line) else 0)
+      is_first = @log.source(entry) is some(source)
+        and @first_asked.get_or_insert((entry.key, source), entry.instance) == entry.instance
+      expect is_first or (rate == 0 and bytes == 0)
     }
 
     @log.add(entry)
@@ -249,6 +268,22 @@ fn check_shares(config: Config, spends: [Spend]) {
   }
 }
 
+// Asks for a counted line's limit as its own instance, as a new one, and as the first that asked.
+// Returns what's told to those that may still have it.
+fn Fleet.ask_as_each_rival(self, line: Entry) -> Told {
+  first = @first_asked.get((line.key, line.instance))
+  entry = Entry { ..line, instance: first else line.instance, replaces: line.instance }
+  exact = @ask_alone(:metered, entry)
+  newcomer = Entry { ..entry, instance: "newcomer" }
+  expect @exact_rate(newcomer) == exact.rate
+  for rival in [line, newcomer] {
+    may_have = first is none or first == rival.instance
+    expect @ask_alone(:metered, rival) == if may_have { exact } else { Told { rate: 0, limit: 0 } }
+  }
+
+  exact
+}
+
 fn Fleet.check_limits(self, allotted: Map<Key, Int>) {
   budget = @config.bytes_per_second
   teams = List.filled_by(3, at => {
@@ -257,9 +292,16 @@ fn Fleet.check_limits(self, allotted: Map<Key, Int>) {
 
   due = @log.limits(@round, teams, budget, allotted)
   expect due.values().sum() <= budget
-  expect @limits.all((line, limit) => limit <= (due.get(line) else 0))
+  expect @limits.values().sum() <= budget
+  for (key, instance), limit in @limits {
+    expect limit == 0
+      or @first_asked.any(
+        (line, first) => line.0 == key and first == instance and limit <= due[line]
+      )
+  }
+
   for entry in @log.entries.filter(entry => entry.round == @round - 1) {
-    exact = @ask_alone(:metered, entry)
+    exact = @ask_as_each_rival(entry)
     limit = due[(entry.key, entry.instance)]
     expect exact == Told { rate: @exact_rate(entry), limit }
     expect limit >= entry.requests * entry.trace_bytes * exact.rate / billion
@@ -280,6 +322,7 @@ fn Fleet.wait(edit self, rounds: Few) {
   @round += rounds
   @told.clear()
   @limits.clear()
+  @first_asked.clear()
 }
 
 fn run_fleet(setup: Setup, steps: [Step]) {
@@ -293,6 +336,12 @@ fn run_fleet(setup: Setup, steps: [Step]) {
       :copy_of(n) => if not sent.is_empty() {
         (batch, round) = sent[n % sent.size]
         fleet.send(batch.verb, batch.entries(round))
+      }
+      :replace(n, instance) => if not sent.is_empty() {
+        earlier = sent[n % sent.size].0
+        batch = Batch { ..earlier, instance, replaces: earlier.instance }
+        fleet.send(batch.verb, batch.entries(fleet.round))
+        sent.push((batch, fleet.round))
       }
       :carry_on(rounds, is_idle) => for _ in 0..rounds {
         fleet.wait(1)
@@ -319,4 +368,13 @@ test "so it does for three crowded teams that go idle, at every size of budget" 
   opening =
     Service.all.map(service => Step.send(Batch { verb, service, instance: :a, first: 1, counts }))
   run_fleet(setup, opening + [:copy_of(0), :carry_on(7, true), :copy_of(1)])
+}
+
+test "and for a crowded instance that's replaced twice over, whichever asks first" {
+  setup = Setup { digit: 3, zeros: each(3, 6), weights: [3, 1, 2], reserve: 20, minimum_traces: 2 }
+  counts = List.filled_by(12, n => (u8(1 + n * n), u8(200 - 9 * n)))
+  batch = Batch { verb: each(Verb.all), service: :shop, instance: :a, first: 1, counts }
+  var steps: List<Step> = [:send(batch), :wait(1), :send(batch), :replace(0, :b), :replace(0, :c)]
+  steps.swap(2, each(2..5))
+  run_fleet(setup, steps)
 }
