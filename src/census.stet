@@ -58,9 +58,12 @@ pub fn Census.has(self, operation: Operation, instance: Str) -> Bool {
   @tallies.get(operation) is some(tally) and tally.instances.has(instance)
 }
 
-// Where an instance's line comes among those that were counted for the operation.
-pub fn Census.line_position(self, operation: Operation, instance: Str) -> Int? {
-  (try @tallies.get(operation)).instances.position(instance)
+// A counted line, by its position in `tallies` and then in that tally's `instances`.
+pub data LineId { tally: Size, instance: Size }
+
+pub fn Census.find(self, operation: Operation, instance: Str) -> LineId? {
+  tally = try @tallies.position(operation)
+  LineId { tally, instance: try @tallies.value_at(tally).instances.position(instance) }
 }
 
 pub fn Census.traffic(self, operation: Operation) -> Traffic {

@@ -2,39 +2,33 @@
 //
 // An instance and its successors may all ask for one line's limit, but the budget has those bytes
 // only once, and a reply can't be taken back. So the first to ask holds the limit for the round.
-import ./census { Census, Operation }
+import ./census { LineId }
 
-// One operation's lines, by their positions in the census. Most are held by their own instances,
-// so a name is only kept for one that was taken over.
-data Row { is_held: List<Bool> = [], successors: Map<Int, Text> = Map() }
+// One operation's lines, by position. Most are held by their own instances, so a name is only kept
+// for one that was taken over.
+data Row { is_held: List<Bool> = [], successors: Map<Size, Text> = Map() }
 
-// Every call has to pass the same census for an operation, which is the one behind the plan.
-pub type Holders { rows: Map<Operation, Row> = Map() }
+// A row's key is the position of its team, and of its operation in that team's closed census.
+pub type Holders { rows: Map<(Size, Size), Row> = Map() }
 
-// Who holds the limit of `owner`'s line, if anyone does.
-pub spec fn Holders.holder(self, census: Census, operation: Operation, owner: Str) -> Str? {
-  position = try census.line_position(operation, owner)
-  row = try @rows.get(operation)
-  if row.is_held.get(position) == true { row.successors.get(position) else owner } else { none }
+// Who holds the limit of a team's line, if anyone does. `owner` is the instance that sent the line.
+pub spec fn Holders.holder(self, team: Size, line: LineId, owner: Str) -> Str? {
+  row = try @rows.get((team, line.tally))
+  if row.is_held.get(line.instance) != true { return none }
+  row.successors.get(line.instance) else owner
 }
 
 pub fn Holders.new() -> Holders { Holders {} }
 
-// Gives `sender` the limit of `owner`'s line, if there is one and nobody holds it yet. Returns true
-// if `sender` holds it now.
-pub fn Holders.hold(
-  edit self,
-  census: Census,
-  operation: Operation,
-  owner: Str,
-  sender: Str,
-) -> Bool {
-  position = census.line_position(operation, owner) else return false
-  edit row = @rows.get_or_insert(operation, Row {})
-  row.is_held.grow_to(position + 1, false)
-  if row.is_held[position] { return sender == (row.successors.get(position) else owner) }
+// Gives the line's limit to `sender` if nobody holds it yet. Returns true if `sender` holds it now.
+pub fn Holders.hold(edit self, team: Size, line: LineId, owner: Str, sender: Str) -> Bool {
+  edit row = @rows.get_or_insert((team, line.tally), Row {})
+  row.is_held.grow_to(line.instance + 1, false)
+  if row.is_held[line.instance] {
+    return sender == (row.successors.get(line.instance) else owner)
+  }
 
-  row.is_held[position] = true
-  if sender != owner { row.successors[position] = sender }
+  row.is_held[line.instance] = true
+  if sender != owner { row.successors[line.instance] = sender }
   true
 }

@@ -1,39 +1,19 @@
-import ./report { Count }
-
-const pay = Operation { service: "shop", name: "pay" }
-const view = Operation { service: "shop", name: "view" }
-
-fn three_lines() -> Census {
-  var counted = Census(3)
-  for (operation, instance) in [(pay, "a"), (pay, "b"), (view, "a")] {
-    _ = counted.add(operation, instance, Count { requests: 1, errors: 0, trace_bytes: 100 })
-  }
-
-  counted
-}
+const line = LineId { tally: 0, instance: 1 }
 
 test "the first to ask for a line holds it, however often anyone asks again" {
-  counted = three_lines()
   first = each("b", "x")
   var holders = Holders()
   for sender in [first, "a", "b", "x", "y", first] {
-    expect holders.hold(counted, pay, "b", sender) == (sender == first)
+    expect holders.hold(0, line, "b", sender) == (sender == first)
   }
 }
 
-test "each line is held by itself" {
-  counted = three_lines()
+test "each line of each team has its own holder" {
   var holders = Holders()
   for _ in 0..2 {
-    expect holders.hold(counted, pay, "b", "x")
-    expect holders.hold(counted, pay, "a", "a")
-    expect holders.hold(counted, view, "a", "y")
+    expect holders.hold(0, line, "b", "x")
+    expect holders.hold(0, LineId { ..line, instance: 0 }, "a", "a")
+    expect holders.hold(0, LineId { ..line, tally: 1 }, "b", "y")
+    expect holders.hold(1, line, "b", "z")
   }
-}
-
-test "a line that wasn't counted can't be held, and takes no memory" {
-  var holders = Holders()
-  expect not holders.hold(three_lines(), view, "b", each("b", "x"))
-  expect not holders.hold(three_lines(), Operation { ..pay, service: "billing" }, "a", "x")
-  expect holders.rows.is_empty()
 }

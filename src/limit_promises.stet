@@ -121,7 +121,7 @@ pub proof fn limit_covers_steady_traffic(
 ) {
   require at < sampler.teams.size
   require sampler.teams[at].closed.line_bytes(operation, instance) == line_bytes
-  claim sampler.limit(operation, instance)
+  claim sampler.limit_due(operation, instance)
     >= line_bytes * sampler.grants.rate(operation) / full_rate
 
   team = sampler.teams[at]

@@ -1,8 +1,8 @@
 // Divides a round's bytes among the lines that its plan was made from.
 //
 // A limit is worked out afresh from the plan and the closed census, which don't change during a
-// round. So nothing is used up by asking, and asking again gives the same limit.
-import ./census { Operation, Tally, Total }
+// round. So asking again gives the same limit.
+import ./census { Tally, Total }
 import ./shares { Bytes, Supply, part_by_weight }
 import ./team { Team }
 
@@ -46,17 +46,18 @@ fn line_part(allotted: Supply, line_bytes: Total, tally: Tally) -> Supply {
   allotted.mul_div(line_bytes, tally.traffic.bytes, :floor) else never
 }
 
-// Where an instance has to stop recording an operation, which the plan `allotted` some bytes.
+// The limit of the line at `position` in one of a team's tallies, whose operation the plan
+// `allotted` some bytes.
 pub fn limit_for(
   team: Team,
-  operation: Operation,
-  instance: Str,
+  tally: Tally,
+  position: Size,
   allotted: Supply,
   headroom: Headroom,
 ) -> Bytes {
-  proved require headroom_weight(team) <= headroom.total_weight
+  proved require team.closed.lines > 0 and team.weight <= headroom.total_weight
+  proved require position < tally.instances.size
+  proved require tally.traffic.bytes == tally.instances.values().sum()
 
-  tally = team.closed.tallies.get(operation) else return 0
-  line_bytes = tally.instances.get(instance) else return 0
-  line_part(allotted, line_bytes, tally) + headroom.per_line(team)
+  line_part(allotted, tally.instances.value_at(position), tally) + headroom.per_line(team)
 }

@@ -5,7 +5,7 @@
 // its rates from the same plan, and they all change over together, however they time their reports.
 part limit_promises
 
-import ./census { Census, Operation, Tally, Total }
+import ./census { Census, LineId, Operation, Tally, Total }
 import ./config { Config }
 import ./grants { Grants, Rate, full_rate }
 import ./history { MinimumTraces, Sample }
@@ -116,10 +116,9 @@ pub fn Sampler.advance(edit self, round: Round) {
   @holders = Holders()
 }
 
-// The instance whose line in `closed` a report is answered from, if there is one.
-fn line_owner(closed: Census, operation: Operation, report: Report) -> Str? {
-  if closed.has(operation, report.instance) { return report.instance }
-  if report.replaces is some(name) and closed.has(operation, name) { name } else { none }
+// The line that a report is answered from: the sender's own, or else that of the one it replaces.
+fn line_for(closed: Census, operation: Operation, report: Report) -> LineId? {
+  closed.find(operation, report.instance) else closed.find(operation, try report.replaces)
 }
 
 // The plan has no bytes for traffic that it didn't count. If that got a rate, a plan that was made
@@ -127,7 +126,7 @@ fn line_owner(closed: Census, operation: Operation, report: Report) -> Str? {
 fn rate_for(grants: Grants, team: Team, operation: Operation, report: Report) -> Rate {
   claim result == if has_line_for(team, operation, report) { grants.rate(operation) } else { 0 }
 
-  if line_owner(team.closed, operation, report) is none { 0 } else { grants.rate(operation) }
+  if line_for(team.closed, operation, report) is none { 0 } else { grants.rate(operation) }
 }
 
 spec fn has_line_for(team: Team, operation: Operation, report: Report) -> Bool {
@@ -232,17 +231,10 @@ spec fn Sampler.line_headroom(self, team: Team) -> Int {
   part_by_weight(@team_headroom(team), 1, team.closed.lines)
 }
 
-// The byte limit of an instance's line, in the round that this plan's rates are for.
-pub fn Sampler.limit(self, operation: Operation, instance: Str) -> Bytes {
-  claim result == @limit_due(operation, instance)
-
-  position = @team_positions.get(operation.service) else return 0
-  limit_for(@teams[position], operation, instance, @grants.allotted(operation), @headroom)
-}
-
 // Who has been given the limit of `owner`'s line in this round, if anyone has.
 pub spec fn Sampler.holder(self, operation: Operation, owner: Str) -> Str? {
-  @holders.holder(@teams[try @team_positions.get(operation.service)].closed, operation, owner)
+  position = try @team_positions.get(operation.service)
+  @holders.holder(position, try @teams[position].closed.find(operation, owner), owner)
 }
 
 spec fn Sampler.was_counted(self, operation: Operation, instance: Str) -> Bool {
@@ -286,10 +278,13 @@ pub spec fn Sampler.tells(
 
 // Returns none if the sender has no line to go by, or another instance holds that line's limit.
 fn Sampler.give_limit(edit self, report: Report, operation: Operation) -> Bytes? {
-  closed = @teams[try @team_positions.get(operation.service)].closed
-  owner = try line_owner(closed, operation, report)
-  if not @holders.hold(closed, operation, owner, report.instance) { return none }
-  @limit(operation, owner)
+  position = try @team_positions.get(operation.service)
+  team = @teams[position]
+  line = try line_for(team.closed, operation, report)
+  tally = team.closed.tallies.value_at(line.tally)
+  owner = tally.instances.key_at(line.instance)
+  if not @holders.hold(position, line, owner, report.instance) { return none }
+  limit_for(team, tally, line.instance, @grants.allotted(operation), @headroom)
 }
 
 // Puts the sender's limit beside each of the rates that its report was answered with.

@@ -95,6 +95,12 @@ test "a team that's over its quota doesn't affect another" {
   expect sampler.send(2, "search a", "20 0 100 find") == [full_rate]
 }
 
+// The limit that an instance would be given if it asked now.
+fn Sampler.limit(self, operation: Operation, instance: Str) -> Bytes {
+  var sampler = copy self
+  sampler.give_limit(report.parse("metered 1 {operation.service} {instance} 0"), operation) else 0
+}
+
 fn shop(name: Str) -> Operation { Operation { service: "shop", name } }
 
 test "an instance has a limit only for what it reported in the last round" {
