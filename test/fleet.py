@@ -3,7 +3,7 @@
 
 One team fills both of its quotas, with the longest names and the largest datagrams. Two ordinary
 teams report beside it, and send everything twice. The rates and limits that come back have to keep
-the rules.
+the rules, and so do those of the instances that then replace them all.
 """
 import itertools
 import json
@@ -55,12 +55,12 @@ def wait_for_next_round(connection):
     return int(current) + 1
 
 
-def pack(traffic):
+def pack(traffic, header_size=120):
     """Splits a service's lines into bodies that fill a datagram, leaving room for a header."""
     bodies, names, body = [], [], ""
     for name, (requests, errors, trace_bytes) in traffic.items():
         line = f"{requests} {errors} {trace_bytes} {name}\n"
-        if len(body) + len(line) > LARGEST_DATAGRAM - 120:
+        if len(body) + len(line) > LARGEST_DATAGRAM - header_size:
             bodies.append((names, body))
             names, body = [], ""
         names.append(name)
@@ -75,9 +75,12 @@ def report(connection, current, service, instance, body):
     return listed, Fraction(first[5])
 
 
-def metered(connection, current, service, instance, body):
+def metered(connection, current, service, instance, body, replaces=None):
     """Returns each listed operation's rate and limit, and the defaults."""
-    first, lines = ask(connection, f"{service} {instance:064} {current - 1}", body, "metered")
+    header = f"{service} {instance:064} {current - 1}"
+    if replaces is not None:
+        header += f" {replaces:064}"
+    first, lines = ask(connection, header, body, "metered")
     assert first[0] == "limits", f"the round ended too soon: {first}"
     rows = (line.split(" ", 2) for line in lines)
     listed = {name: (Fraction(rate), int(limit)) for rate, limit, name in rows}
@@ -113,6 +116,18 @@ def exact_limits(connection, current, service, rates):
                 assert defaults[0] <= rate and defaults[1] <= limit
             limits.append(limit)
     return limits
+
+
+def check_deploy(connection, current, service):
+    """Replaces every instance. They all sent the same lines, and only 1 has asked for limits."""
+    for _, body in pack(TRAFFIC[service], header_size=185):
+        due = metered(connection, current, service, 1, body)
+        for old in range(INSTANCES[service]):
+            new_reply = metered(connection, current, service, 100 + old, body, replaces=old)
+            old_reply = metered(connection, current, service, old, body)
+            first, (listed, defaults) = (old_reply, new_reply) if old == 1 else (new_reply, old_reply)
+            assert first == due
+            assert set(listed.values()) == {defaults} == {(0, 0)}
 
 
 def cost(service, rates):
@@ -151,6 +166,9 @@ def check_fleet(connection):
     for service, instances in INSTANCES.items():
         limits += exact_limits(connection, current, service, rates[service]) * instances
     assert BUDGET - len(limits) < sum(limits) <= BUDGET
+
+    for service in TRAFFIC:
+        check_deploy(connection, current, service)
 
 
 def with_server(check, **settings):

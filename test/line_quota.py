@@ -40,6 +40,10 @@ def check_quota(connection):
     assert listed == {"9999": (last_counted, last_counted * 10**9 // INSTANCES)}
     assert metered(connection, current, "flood", INSTANCES, LAST_LINE)[0] == {"9999": (0, 0)}
 
+    # A counted line can be taken over, and the refused one can't.
+    for old, expected in [(INSTANCES - 2, listed), (INSTANCES, {"9999": (0, 0)})]:
+        assert metered(connection, current, "flood", 999, LAST_LINE, replaces=old)[0] == expected
+
 
 log = with_server(check_quota, lines_per_team=LINES)
 assert log == ["team flood is over a quota, starting with a line from flood"], log
