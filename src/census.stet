@@ -62,6 +62,14 @@ pub fn Census.has(self, operation: Operation, instance: Str) -> Bool {
 pub data LineId { tally: Size, instance: Size }
 
 pub fn Census.find(self, operation: Operation, instance: Str) -> LineId? {
+  claim (result is not none) == @has(operation, instance)
+  claim if result is some(line) {
+    line.tally < @tallies.size
+      and @tallies.key_at(line.tally) == operation
+      and line.instance < @tallies.value_at(line.tally).instances.size
+      and @tallies.value_at(line.tally).instances.key_at(line.instance) == instance
+  }
+
   tally = try @tallies.position(operation)
   LineId { tally, instance: try @tallies.value_at(tally).instances.position(instance) }
 }

@@ -99,6 +99,9 @@ pub fn Sampler.advance(edit self, round: Round) {
     every at, team in @teams { team.has_moved_on((old @teams)[at], old @round, round) }
   }
 
+  // Nobody holds a limit of a new plan.
+  claim if round > old @round { @holders.is_empty() }
+
   if round <= @round { return }
   for at, edit team in @teams {
     invariant @teams.size == old @teams.size
@@ -160,6 +163,13 @@ pub fn Sampler.submit(edit self, report: Report) -> Answer fails Refusal {
   claim every operation: Operation {
     every instance: Text {
       @limit_due(operation, instance) == (old self).limit_due(operation, instance)
+    }
+  }
+
+  // Only giving out limits changes who holds them.
+  claim every operation: Operation {
+    every owner: Text {
+      @holder(operation, owner) == (old self).holder(operation, owner)
     }
   }
 
@@ -262,6 +272,7 @@ pub spec fn Sampler.limit_told(self, report: Report, operation: Operation) -> In
 }
 
 // True if `given` has each of the rates with its limit, or 0 and 0 where the sender holds none.
+// That's only where there's no such limit, or another instance holds it.
 pub spec fn Sampler.tells(
   self,
   report: Report,
@@ -271,13 +282,52 @@ pub spec fn Sampler.tells(
   given.size == rates.size and every at, entry in given {
     operation = Operation { service: report.service, name: entry.name }
     entry.name == rates[at].name
+      and not @is_free(report, operation)
       and entry.limit == @limit_told(report, operation)
       and entry.rate == if @sender_holds(report, operation) { rates[at].rate } else { 0 }
   }
 }
 
+// True if every limit has the holder that it had `before`, except for some that had none and that
+// the report asks for, which are now its sender's.
+pub spec fn Sampler.gives_only_to(self, report: Report, before: Sampler) -> Bool {
+  every operation: Operation {
+    every owner: Text {
+      @holder(operation, owner) == before.holder(operation, owner)
+        or (before.holder(operation, owner) is none
+          and operation.service == report.service
+          and report.counts.has(operation.name)
+          and owner == @asked_for(report, operation)
+          and @sender_holds(report, operation))
+    }
+  }
+}
+
+// True if every line has the limit that it had `before`, and the same holder if it had one.
+pub spec fn Sampler.keeps_limits_of(self, before: Sampler) -> Bool {
+  every operation: Operation {
+    every owner: Text {
+      holder = before.holder(operation, owner)
+      @limit_due(operation, owner) == before.limit_due(operation, owner)
+        and (holder is none or @holder(operation, owner) == holder)
+    }
+  }
+}
+
+// True if the limit that the report asks for exists, and nobody holds it.
+spec fn Sampler.is_free(self, report: Report, operation: Operation) -> Bool {
+  owner = @asked_for(report, operation)
+  @was_counted(operation, owner) and @holder(operation, owner) is none
+}
+
 // Returns none if the sender has no line to go by, or another instance holds that line's limit.
 fn Sampler.give_limit(edit self, report: Report, operation: Operation) -> Bytes? {
+  proved require operation.service == report.service and report.counts.has(operation.name)
+  claim identical(self, Sampler { ..old self, holders: @holders })
+  claim @gives_only_to(report, old self) and not @is_free(report, operation)
+  claim (result is not none) == @sender_holds(report, operation)
+  claim if result is some(limit) { limit == @limit_told(report, operation) }
+
   position = try @team_positions.get(operation.service)
   team = @teams[position]
   line = try line_for(team.closed, operation, report)
@@ -293,10 +343,17 @@ pub fn Sampler.give_limits(
   report: Report,
   rates: [OperationRate],
 ) -> List<OperationLimit> {
+  proved require every entry in rates { report.counts.has(entry.name) }
   claim @tells(report, rates, result)
+  claim identical(self, Sampler { ..old self, holders: @holders })
+  claim @gives_only_to(report, old self)
 
   var given = List<OperationLimit>()
-  for entry in rates {
+  for at, entry in rates {
+    invariant identical(self, Sampler { ..old self, holders: @holders })
+    invariant @gives_only_to(report, old self)
+    invariant @tells(report, rates[..at], given)
+
     operation = Operation { service: report.service, name: entry.name }
     given.push(match @give_limit(report, operation) {
       some(limit) => OperationLimit { name: entry.name, rate: entry.rate, limit }

@@ -98,7 +98,8 @@ test "a team that's over its quota doesn't affect another" {
 // The limit that an instance would be given if it asked now.
 fn Sampler.limit(self, operation: Operation, instance: Str) -> Bytes {
   var sampler = copy self
-  sampler.give_limit(report.parse("metered 1 {operation.service} {instance} 0"), operation) else 0
+  request = report.parse("metered 1 {operation.service} {instance} 0\n0 0 1 {operation.name}")
+  sampler.give_limit(request, operation) else 0
 }
 
 fn shop(name: Str) -> Operation { Operation { service: "shop", name } }

@@ -32,6 +32,13 @@ pub fn Server.answer(edit self, datagram: [u8], time: RoundTime) -> Text? {
       }
   }
 
+  // During a round, no datagram takes a limit from the instance that holds it.
+  claim if @sampler.round == old @sampler.round { @sampler.keeps_limits_of(old @sampler) }
+
+  claim before Sampler.give_limits(_, asking, _) {
+    last report.parse returned parsed and identical(parsed, asking) and asking.verb is :metered
+  }
+
   claim before Sampler.submit(_, submitted) {
     last report.parse returned parsed and identical(parsed, submitted)
   }
