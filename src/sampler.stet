@@ -3,7 +3,7 @@
 // During round N, instances report their counts for round N - 1, and are told their rates for
 // round N + 1. The plan behind those rates is made once, as round N begins. So every instance gets
 // its rates from the same plan, and they all change over together, however they time their reports.
-part limit_promises
+part limit_promises, takeover_promises
 
 import ./census { Census, LineId, Operation, Tally, Total }
 import ./config { Config }
@@ -65,6 +65,7 @@ pub data Answer { rates: List<OperationRate>, team: Name, lines_over_quota: Size
 pub fn Sampler.new(config: Config) -> Sampler {
   claim result.grants.budget == config.budget()
   claim identical(result.config, config)
+  claim result.holders.is_empty()
 
   // It starts out knowing of no traffic.
   claim every team in result.teams {
@@ -248,7 +249,8 @@ pub spec fn Sampler.holder(self, operation: Operation, owner: Str) -> Str? {
 }
 
 spec fn Sampler.was_counted(self, operation: Operation, instance: Str) -> Bool {
-  @team_positions.get(operation.service) is some(at) and @teams[at].closed.has(operation, instance)
+  @team_positions.get(operation.service) is some(at)
+    and @teams[at].closed.line_bytes(operation, instance) is not none
 }
 
 // Whose limit a request asks for: OLD's if OLD was counted and the sender wasn't, or else its own.
@@ -311,6 +313,12 @@ pub spec fn Sampler.keeps_limits_of(self, before: Sampler) -> Bool {
       @limit_due(operation, owner) == before.limit_due(operation, owner)
         and (holder is none or @holder(operation, owner) == holder)
     }
+  }
+}
+
+pub spec fn Sampler.has_no_takeovers(self) -> Bool {
+  every operation: Operation {
+    every owner: Text { (@holder(operation, owner) else owner) == owner }
   }
 }
 

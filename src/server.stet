@@ -35,6 +35,11 @@ pub fn Server.answer(edit self, datagram: [u8], time: RoundTime) -> Text? {
   // During a round, no datagram takes a limit from the instance that holds it.
   claim if @sampler.round == old @sampler.round { @sampler.keeps_limits_of(old @sampler) }
 
+  // Only a request that names OLD takes anything over.
+  claim if (old @sampler).has_no_takeovers() and not @sampler.has_no_takeovers() {
+    report.parse(datagram) returns request and request.replaces is not none
+  }
+
   claim before Sampler.give_limits(_, asking, _) {
     last report.parse returned parsed and identical(parsed, asking) and asking.verb is :metered
   }
