@@ -46,9 +46,6 @@ pub proof fn told_limits_fit_the_budget(sampler: Sampler, asks: [Ask]) {
     <= sampler.grants.budget.bytes
 
   lines = sampler.counted_lines()
-  prove every line in lines { sampler.line_limit(line) >= 0 } by {
-    limit_is_not_negative(sampler, line)
-  }
 
   prove every ask in asks {
     if sampler.sender_holds(ask.report, ask.operation) { lines.has(sampler.line_asked(ask)) }
@@ -77,10 +74,6 @@ spec fn team_lines(team: Team) -> [LineName] {
 }
 
 spec fn Sampler.counted_lines(self) -> [LineName] { @teams.flat_map(team => team_lines(team)) }
-
-proof fn limit_is_not_negative(sampler: Sampler, line: LineName) {
-  claim sampler.line_limit(line) >= 0
-}
 
 proof fn counted_line_is_listed(sampler: Sampler, line: LineName) {
   claim if sampler.was_counted(line.operation, line.owner) { sampler.counted_lines().has(line) }
@@ -145,7 +138,6 @@ proof fn each_line_is_told_once(sampler: Sampler, asks: [Ask], lines: [LineName]
   if sampler.sender_holds(last.report, last.operation)
       and lines.find(sampler.line_asked(last)) is some(at) {
     each_line_is_told_once(sampler, others, lines.without(at))
-    sum_without(lines, at, line => sampler.line_limit(line))
   } else {
     each_line_is_told_once(sampler, others, lines)
   }
