@@ -69,12 +69,13 @@ Time is cut into numbered rounds. **During round N, an instance reports its coun
 
 A request is one datagram of lines, with single spaces between fields:
 
-    report ID SERVICE INSTANCE ROUND
+    report ID SERVICE INSTANCE ROUND [OLD]
     REQUESTS ERRORS TRACE_BYTES OPERATION
     …
 
 - `ID` is any unsigned 64-bit number, which the reply echoes. `ROUND` is the round that was counted.
 - `SERVICE` and `INSTANCE` are up to 64 ASCII characters, with no spaces. Each running instance of a service needs its own name.
+- `OLD` is optional, and has the same form. It names the instance of the same service that this one [replaces](#deploys).
 - `REQUESTS` is 0 to 10^9, and includes the `ERRORS`. `TRACE_BYTES` is a typical trace's size, from 1 to 10^9.
 - `OPERATION` is the rest of the line: up to 200 bytes of UTF-8, with no ASCII control characters, and no space at either end. A report can name it only once.
 
@@ -93,7 +94,7 @@ An instance should report at a random point in the first half of each round, lis
 
 ## Byte limits
 
-`metered ID SERVICE INSTANCE ROUND` is a report with another first word. It has the same lines, counting, quotas, log, and `clock` and `error` replies. In place of `rates`, it gets:
+`metered ID SERVICE INSTANCE ROUND [OLD]` is a report with another first word. It has the same lines, counting, quotas, log, and `clock` and `error` replies. In place of `rates`, it gets:
 
     limits ID N LEFT_MS LENGTH_MS DEFAULT_RATE DEFAULT_LIMIT
     RATE LIMIT OPERATION
@@ -101,9 +102,9 @@ An instance should report at a random point in the first half of each round, lis
 
 `LIMIT` is whole bytes, for this instance and this operation, in the round that the rate is for. Sample at the rate, and start no more traces of the operation once its recorded bytes in that round are **over** the limit. So even a limit of 0 allows one sampled trace. A later reply replaces a limit, and never adds to it.
 
-**If every instance obeys its limits, a round stores at most the budget plus one trace for each counted line.** For that, count a trace's bytes as it starts. If you count them only when it ends, every trace that's still running at the limit goes over it too.
+**If every instance obeys its limits, a round stores at most the budget plus one trace for each counted line.** Running traces count against a limit. A trace's size isn't known until it ends, so count the operation's typical `TRACE_BYTES` as it starts, and correct that when it ends. Running traces that turn out larger add their excess to this promise.
 
-Limits come from the lines that were counted in the round before, under either word. Without such a line, the rate and the limit are 0. Otherwise the limit is the sum of two parts, in which every division rounds down:
+Limits come from the lines that were counted in the round before, under either word. Without such a line, its own or one that it [takes over](#deploys), an instance's rate and limit are 0. Otherwise the limit is the sum of two parts, in which every division rounds down:
 1. The line's part of the operation's allotted bytes, in proportion to its `REQUESTS` times `TRACE_BYTES`. If none of the operation's lines had requests, their parts are equal.
 2. **Headroom**, so that traffic can grow while there's budget to spare. The unallotted bytes are divided by weight among the teams that had a line counted, and each team's part equally among its lines. It changes no rate.
 
@@ -116,16 +117,38 @@ Lines go largest limit first, with ties in the request's order. A reply lists as
 2. Change instances at any pace, to send `metered`, read `limits` and count their recorded bytes. One that keeps its name misses no round, and a line that's sent under both words counts once.
 3. Instances that still send `report` get the same replies as before. Nothing stops those in a surge, so the promise holds only once the last has changed over.
 
+## Deploys
+
+A new name gets rates of 0 in its first round. To start a round sooner, a replacement ends its first line with the name of the instance that it replaces:
+
+    metered 7 checkout web-9 179935200 web-1
+
+Each operation is taken by itself. If the sender was counted for it in the round before, it gets just its own rate and limit. If only `OLD` was, it takes over `OLD`'s rate, and under `metered` its limit, headroom included. If neither was, it gets 0. The lines count under the sender's own name. An unknown name, or the sender's own, has no effect, so an instance can send the field all its life.
+
+**In each round, a limit goes only to the first instance that asks for it by `metered`,** since the budget has those bytes only once. That one can ask again. Any other gets `0 0` for the operation, whether it's a replacement that comes second or `OLD` itself. A `report` holds no limit, and always gets the rate.
+
+**In a deploy:**
+1. Upgrade the server first, since an older one answers `OLD` with `bad-line 1`.
+2. Give each new instance the name of a different old one.
+3. Have the old one send its last request in one round, N − 1, and the new one its first in the next, N. Any later, and there's nothing left to take over.
+4. In that request, list every operation, with a count of 0 if there's nothing to count yet. The reply is for round N + 1.
+
+**The gaps that remain:**
+- A new instance records nothing in round N. The old one has rates until that round ends, so leave the traffic with it until then if you can.
+- If the old one has already sent `metered` in round N, it keeps those limits, even if it then stops. The new one waits a round, as it would without `OLD`.
+- A limit is taken over for only one round. After that, the new instance's limits come from its own lines, and a line with no requests beside busy ones earns only headroom, which is 0 when the budget is used up. So its limits are low in round N + 2, and until it has reported a whole round of traffic. Its rates don't dip.
+
 ## What's proved, and what's tested
 
 The proofs run from a report that has been read to the text of its reply. They hold for every config, and after any series of reports and rounds:
-- **Counting.** An instance's first line about an operation in a round counts exactly once, for the team that lists its service, unless it's over a quota. The quota of lines is the config's, and no report changes another team's counts. Once a line is counted, a repeat adds nothing, even if it gives a larger size. A report is accepted in only one round, and that round never comes back or gets a second plan.
+- **Counting.** An instance's first line about an operation in a round counts exactly once, for the team that lists its service, unless it's over a quota. The quota of lines is the config's, and no report changes another team's counts. Once a line is counted, a repeat adds nothing, even if it gives a larger size. These rules take no notice of `OLD`. A report is accepted in only one round, and that round never comes back or gets a second plan.
 - **Demand.** A plan has just the operations that were counted in the last round. Each one's demand is what was counted in the busiest of the last six rounds, and its minimum is `minimum_traces` of that round's traces, or all of them if there were fewer. If it was idle in all six, both are one trace, of the average size in its last round with a call. If the server remembers no call, both are one trace of the largest size that was counted in the last round. In each case, the minimum is then capped at a tenth of the budget, rounded up.
 - **The budget.** A plan's bytes never add up to more than the budget, and none are left over while there's demand for them. No operation's are more than its demand, and its rate is the highest that fits in them at that demand.
 - **Guaranteed shares.** Each team gets its own if it can use it, whatever the others ask for.
 - **Minimums.** An operation is allotted its minimum if all minimums fit in the reserve, or if its own team's fit in that team's part of the reserve and guaranteed share together. If one is cut, its team got at least that much, none of the team's operations got more than a minimum, and no team got more than its minimums plus its guaranteed share. An operation always gets its minimum, or its part of its team's bytes by weight if that's less. While its team's minimums fit, an operation with at most `minimum_traces` requests in each recent round, or none at all, has rate 1 in the plan if its demand is within the cap.
-- **Replies.** A known service's report about the last round is always answered with rates, and with limits too if it's `metered`. A listed rate is exactly the plan's if that instance was counted for the operation in the round before, and otherwise 0. The default is no higher than any rate that it stands for. It may be lower, so an operation that's left out of a reply can record less than its minimum unless its line is sent again.
-- **Limits.** A listed limit is exactly the sum of the two parts above, or 0 if the instance wasn't counted for the operation in the round before. No request changes a limit during a round, and the limits of all counted lines add up to no more than the budget. Each covers its counted line's bytes at its rate, rounded down. A reply lists the largest first, and its defaults are the lowest rate and the lowest limit of the rest.
+- **Replies.** A known service's report about the last round is always answered with rates, and with limits too if it's `metered`. A listed rate is exactly the plan's if that instance, or the `OLD` that it names, was counted for that service's operation in the round before, and otherwise 0. Under `metered`, it's also 0 if another instance holds the limit. The default is no higher than any rate that it stands for. It may be lower, so an operation that's left out of a reply can record less than its minimum unless its line is sent again.
+- **Limits.** A listed limit is exactly the sum of the two parts above, for the sender's line of the round before, or else `OLD`'s. It's 0 if there's neither, or another instance holds it. No request changes a line's limit during a round, and the limits of all counted lines add up to no more than the budget. Each covers its counted line's bytes at its rate, rounded down. A reply lists the largest first, and its defaults are the lowest rate and the lowest limit of the rest.
+- **Taking over.** A limit goes to the first `metered` request of its own service that asks for it, and stays with that sender for the round. Whichever one of its replies each instance goes by for each operation, the round's limits add up to no more than the budget. While nobody names `OLD`, every instance gets just its own rates and limits.
 - **Bad input.** No datagram makes the code that answers it panic, and no reply is over 1,200 bytes.
 
 Only tested:
@@ -136,7 +159,7 @@ Only tested:
 - That the log has one line in a round for each team that's over a quota, whatever other teams send.
 - That a reply is at most three times the size of its request.
 - Keeping time, and that a restart gives out no bytes for a round that was already planned.
-- The largest sizes, in test/fleet.py and test/line_quota.py. Measured by hand, a team that fills the default quotas (NOTES.md) in every round takes 90 to 105 MB, 10 ms to plan, and 0.3 s of each round to answer, in full datagrams with the longest names. At 2,000,000 lines, it takes 570 to 650 MB, 55 ms and 3 s. Either word costs about the same, since each line's bytes are kept for both.
+- The largest sizes, in test/fleet.py and test/line_quota.py. Measured by hand, a team that fills the default quotas (NOTES.md) in every round takes 90 to 110 MB, 10 ms to plan, and 0.3 s of each round to answer, in full datagrams with the longest names. At 2,000,000 lines, it takes 570 to 650 MB, 55 ms and 3 s. Either word costs about the same, since each line's bytes are kept for both. If every line is taken over under `metered` in one round, the memory rises to 150 MB at the default quota. At 2,000,000 lines, that takes 980 MB, 130 ms and 4 s.
 
 The server can't see what instances record, so obeying a limit is up to them.
 
@@ -150,3 +173,4 @@ The server can't see what instances record, so obeying a limit is up to them.
 | census, history | one round's counts, and the estimate from several |
 | shares, plan, grants | division by weight, the plan in bytes, and its rates |
 | limits, limit_promises | each counted line's byte limit, and the proofs of what limits promise |
+| holders, takeover_promises | who has each limit in a round, and the proofs that taking over is safe |

@@ -375,7 +375,7 @@ pub fn Sampler.give_limits(
 
 // These two put the modules' claims together, and say what they mean for one operation.
 
-// If the instances that get a rate carry on as they reported, they record no more than the grant.
+// If the counted traffic carries on, it records no more than the grant, whoever now serves it.
 pub proof fn counted_traffic_fits_its_grant(sampler: Sampler, at: Size, operation: Operation) {
   require at < sampler.teams.size
   require sampler.teams[at].closed.traffic(operation).requests > 0

@@ -152,3 +152,15 @@ test "a limit that was taken over can't be passed on in that round, or freed by 
     expect send(edit server, second, sender, orders) == no_orders
   }
 }
+
+// This is the gap that README.md describes.
+test "a replacement keeps its rate, but its own limit is low until its traffic has been counted" {
+  half = "10000 0 1000 POST /orders"
+  var server = after_web_1(half)
+  _ = send(edit server, first, "web-2", half)
+  for at, (requests, limit) in [(0, 500_000), (2500, 0), (10_000, 200_000), (10_000, 500_000)] {
+    _ = send(edit server, second + at, "web-2", half)
+    expect send(edit server, second + at, "web-9 for web-1", "{requests} 0 1000 POST /orders")
+      == "0.05 {limit} POST /orders\n"
+  }
+}
