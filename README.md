@@ -140,18 +140,26 @@ Each operation is taken by itself. If the sender was counted for it in the round
 
 ## What's proved, and what's tested
 
-The proofs run from a report that has been read to the text of its reply. They hold for every config, and after any series of reports and rounds:
-- **Counting.** An instance's first line about an operation in a round counts exactly once, for the team that lists its service, unless it's over a quota. The quota of lines is the config's, and no report changes another team's counts. Once a line is counted, a repeat adds nothing, even if it gives a larger size. These rules take no notice of `OLD`. A report is accepted in only one round, and that round never comes back or gets a second plan.
-- **Demand.** A plan has just the operations that were counted in the last round. Each one's demand is what was counted in the busiest of the last six rounds, and its minimum is `minimum_traces` of that round's traces, or all of them if there were fewer. If it was idle in all six, both are one trace, of the average size in its last round with a call. If the server remembers no call, both are one trace of the largest size that was counted in the last round. In each case, the minimum is then capped at a tenth of the budget, rounded up.
-- **The budget.** A plan's bytes never add up to more than the budget, and none are left over while there's demand for them. No operation's are more than its demand, and its rate is the highest that fits in them at that demand.
-- **Guaranteed shares.** Each team gets its own if it can use it, whatever the others ask for.
-- **Minimums.** An operation is allotted its minimum if all minimums fit in the reserve, or if its own team's fit in that team's part of the reserve and guaranteed share together. If one is cut, its team got at least that much, none of the team's operations got more than a minimum, and no team got more than its minimums plus its guaranteed share. An operation always gets its minimum, or its part of its team's bytes by weight if that's less. While its team's minimums fit, an operation with at most `minimum_traces` requests in each recent round, or none at all, has rate 1 in the plan if its demand is within the cap.
-- **Replies.** A known service's report about the last round is always answered with rates, and with limits too if it's `metered`. A listed rate is exactly the plan's if that instance, or the `OLD` that it names, was counted for that service's operation in the round before, and otherwise 0. Under `metered`, it's also 0 if another instance holds the limit. The default is no higher than any rate that it stands for. It may be lower, so an operation that's left out of a reply can record less than its minimum unless its line is sent again.
-- **Limits.** A listed limit is exactly the sum of the two parts above, for the sender's line of the round before, or else `OLD`'s. It's 0 if there's neither, or another instance holds it. No request changes a line's limit during a round, and the limits of all counted lines add up to no more than the budget. Each covers its counted line's bytes at its rate, rounded down. A reply lists the largest first, and its defaults are the lowest rate and the lowest limit of the rest.
-- **Taking over.** A limit goes to the first `metered` request of its own service that asks for it, and stays with that sender for the round. Whichever one of its replies each instance goes by for each operation, the round's limits add up to no more than the budget. While nobody names `OLD`, every instance gets just its own rates and limits.
+These rules are proved for every config, and for any series of requests and rounds in one run of the server. **They're about reported traffic, and not about what's really stored.** Traffic that nobody reports makes rates too high. That includes an old instance's last two rounds in a [deploy](#deploys), so under `report` a deploy can store more than the budget even if traffic is steady (REVIEWS.md).
+
+- **Counting.** An instance's first line about an operation in a round counts exactly once, for its service's team, unless it's over a quota. A repeat adds nothing, even if it gives a larger size, and `OLD` makes no difference. The quota of lines is the config's, and no report changes another team's counts.
+- **Rounds.** A report is accepted in only one round. A round never comes back, or gets a second plan. A plan is the division of one round's budget among the operations that were counted in the last round.
+- **Demand.** An operation's demand is what was counted in the busiest of its last six rounds. If it was idle in all six, it's one trace, of the average size in its last round with a call. If the server remembers no call, it's one trace of the largest size that was counted in the last round.
+- **The budget.** A plan never allots more than the budget, and leaves nothing over while there's demand for it. No operation is allotted more than its demand, and its rate is the highest at which that demand fits in its bytes.
+- **Guaranteed shares.** Each team is allotted its own if it can use it, whatever the others ask for.
+- **Minimums.** An operation's minimum is `minimum_traces` of its busiest round's traces, but no more than its demand, or a tenth of the budget, rounded up.
+  - It's paid if all minimums fit in the reserve. It's also paid if its own team's fit in that team's guaranteed share plus its part of the reserve.
+  - In that second case, an operation with at most `minimum_traces` requests in each recent round has rate 1 in the plan, if its demand is within that tenth.
+  - If a minimum is cut, its team got at least that share and part, and spent it all on minimums. No team then gets more than its minimums plus its guaranteed share. The operation still gets its part of its team's bytes by weight.
+- **Replies.** A known service's report about the last round is always answered with rates, and with limits too if it's `metered`. A listed rate is the plan's if the sender or its `OLD` was counted for that service's operation in the round before, and otherwise 0. Under `metered`, it's also 0 if another instance holds the limit. Limits are listed largest first.
+- **Defaults.** A default is no higher than any rate or limit that it stands for. Under `metered`, it's exactly the lowest of them. So an operation that's left out of a reply can record less than its minimum, unless its line is sent again.
+- **Limits.** A counted line's limit is exactly [its part of its operation's bytes, plus headroom](#byte-limits), and doesn't change during a round. It covers that line's bytes at its rate, rounded down. The limits that instances are told for a round add up to no more than the budget, whichever reply each goes by for each operation.
+- **Taking over.** The limit listed for a sender is that of its own line of the round before, or else that of its `OLD`'s in the same service, or else 0. The first instance to ask for a limit by `metered` holds it for the round. Any other is told 0, even the one that sent the line. While nobody names `OLD`, every instance gets just its own rates and limits.
 - **Bad input.** No datagram makes the code that answers it panic, and no reply is over 1,200 bytes.
 
 Only tested:
+- That the server keeps the counts of every request that it answers with rates or limits, with or without `OLD`. The proofs say only how a report is counted.
+- That a request which gets `clock` or `error` takes nobody's limit.
 - That an instance which reads the replies gets what was meant. Generated fleets, in generated configs, add up what they're told, default rates included, and set it against the budget. They check the shares, minimums and limits too, all from a log of what they sent.
 - Reading reports and the config, and the choice of what to leave out of a reply. That includes that `limits` lists as many lines as fit, keeps ties in order, and always lists a line that's sent alone.
 - The weight for errors, and that shares beyond the guaranteed ones follow the weights. The division is compared with dealing out bytes one at a time.
@@ -161,7 +169,7 @@ Only tested:
 - Keeping time, and that a restart gives out no bytes for a round that was already planned.
 - The largest sizes, in test/fleet.py and test/line_quota.py. Measured by hand, a team that fills the default quotas (NOTES.md) in every round takes 90 to 110 MB, 10 ms to plan, and 0.3 s of each round to answer, in full datagrams with the longest names. At 2,000,000 lines, it takes 570 to 650 MB, 55 ms and 3 s. Either word costs about the same, since each line's bytes are kept for both. If every line is taken over under `metered` in one round, the memory rises to 150 MB at the default quota. At 2,000,000 lines, that takes 980 MB, 130 ms and 4 s.
 
-The server can't see what instances record, so obeying a limit is up to them.
+The server can't see what instances record. So the promise that a round stores at most the budget plus one trace for each counted line rests on every instance using `metered` and obeying its limits.
 
 ## The source
 
@@ -173,4 +181,4 @@ The server can't see what instances record, so obeying a limit is up to them.
 | census, history | one round's counts, and the estimate from several |
 | shares, plan, grants | division by weight, the plan in bytes, and its rates |
 | limits, limit_promises | each counted line's byte limit, and the proofs of what limits promise |
-| holders, takeover_promises | who has each limit in a round, and the proofs that taking over is safe |
+| holders, takeover_promises | who has each limit in a round, and the proofs that limits still fit in the budget when they're taken over |
