@@ -32,3 +32,38 @@ README.md or NOTES.md names each of these, so I don't count them as bugs. I saw 
 5. **A stranger can overspend the budget.** Zero, sent first in web-1's name, makes web-1's orders a repeat. With no calls remembered, web-1's next `report` gets rate 1, which is 20 times the budget. An honest surge under `report` does the same.
 6. **One new operation makes a crowded reply's defaults `0 0`,** and deploys are when those appear. A replacement with 100 old routes and one new one is told just 29 of its limits until it sends the rest again, though it holds them all.
 7. **Unused routes can starve a busy one.** 300 lines of `0 0 5000` take orders to 0.00017. The owner has already accepted this.
+
+## 2027-01-08, a second review, at 44ba53d
+
+I looked where the first review didn't, and found one small bug. The terms above hold here too. "Route K" is `GET /api/v2/listings/route-K`.
+
+### What I tried, on the built server
+- What a crowded `rates` reply leaves out, against the best possible reply, for 100 random services with names of mixed lengths.
+- Fleets of up to 300,000 lines that send left-out lines again until each is listed. All finished.
+- Instances that sample at random, periodic jobs, one huge trace, a shared name, budgets of 0 to 9 bytes, a reserve of 100%, and the quotas of operations and bytes.
+- A log that's unread, closed or on a full device, SIGTERM and SIGINT in a flood, a second server on the port, callers that vanish, and replies sent back as requests.
+- A config reached through links or overwritten in use, and README.md's "Try it".
+- 240 rounds with ever new names for instances and operations. Memory stayed at 32 to 34 MB.
+
+### Bug 2: a crowded `rates` reply silences operations that it has room for
+NOTES.md says that such a reply "leaves out the operations that lose the least rate by getting the default", and that each one cut to 0 loses 1. These two replies lose far more than they need to. Neither overspends, and an instance that sends the left-out lines again gets its exact rates. Both are to `report 7` from web-1, with example.json, while `LEFT_MS` has four digits.
+
+**Input A, a reply that just fits.** In the first round, send orders, and `1 0 1000` for routes 100 to 199. In the second, send those again, then `0 0 1000` for routes 200 to 233, and `0 0 1000 POST /refunds/bulk`.
+- **The right answer** has default 1, and lists orders at 0.045 and the 35 new operations at 0. That's 1,193 bytes, within the 1,200, and loses nothing.
+- **What it did.** The default is 0, and only routes 165 to 199 are listed. So **66 operations are cut to 0, orders among them.** With `POST /refunds` as the last name, nothing is lost.
+
+**Input B, names of mixed lengths.** In the first round, send orders, `1000 0 1000` for routes 100 to 123, and `1 0 1000` for five names of 200 bytes. In the second, send those again, and `0 0 1000` for routes 200 to 239.
+- **The right answer** has default 0, and lists orders, the 24 old routes and one long name. That's 1,167 bytes, and cuts 4 operations to 0.
+- **What it did.** It lists the five long names and routes 121 to 123. So **22 are cut to 0, orders among them.**
+- Milder cases are common. With names of 10 to 70 bytes, 67 of the 100 random replies lost more than the best one, and 28% more in all.
+
+### More gaps for the owner to decide
+Each follows from a rule in README.md or NOTES.md, so I don't count them as bugs. I saw each reply, and worked out what would be stored from it.
+1. **A periodic job gets its bytes only while it's idle.** Beside orders, a job has `20000 0 1000` in every twelfth round, and no requests otherwise. Every run meets rate 1, so under `report` that round stores **21 times the budget,** every two minutes. Under `metered` its limit is 1000, or two traces, though `minimum_traces` is 5. Under both, it then holds half the budget for six idle rounds.
+2. **Steady traffic is cut short under `metered`, if instances sample at random.** 100 instances each send `200 0 10240 POST /orders`, and get `0.004882812 10000`. With just that traffic in every round, they store **64% of the budget,** against 100% by the rate alone. With limits of ten traces it's 92%, and with a hundred, 97%. The limits are as specified, but README.md and rule 11 say that "steady traffic isn't cut short", which takes evenly spaced sampling. Nothing tells users so.
+3. **One huge trace holds half the budget indefinitely.** Beside orders, send `1 0 50000000 POST /export` once, and `0 0 5000 POST /export` ever after. Orders falls from 0.04975 to 0.022625, and the export from 1 to 0.01095. Both were the same 27 rounds later.
+4. **One service can silence the others in its team.** If `billing` reports 10,000 names first in each round, such as URLs with IDs in them, `checkout`'s orders gets 0. The log names `checkout`, and never `billing`. Likewise, one instance's `100000 0 1000000000 POST /orders` gives a later instance `0 0`.
+5. **"One trace for each counted line" can dwarf the budget.** 1,000 instances list 40 routes as `0 0 5000`, and get rate 1 and limit 25. One call to every route of every instance, as from a scanner, stores 200 times the budget with every limit obeyed.
+6. **A shared name multiplies a limit, with no warning.** Ten instances that are all called `localhost` send `2000 0 1000 POST /orders` from ten ports. Each gets `0.5 1000000`, which is ten times the budget in all.
+7. **A reserve of 100% leaves no guaranteed share.** `search`'s 300 lines of `0 0 5000` then take the other team's orders to 0.00025, against 0.03025 at the default reserve.
+8. **One burst hides a quiet operation for six rounds.** Beside orders, refunds has `2 0 5000` in each round, and `20000 0 5000` once. It then gets 0.0051 for six rounds, so it most likely records nothing in them.
