@@ -1,8 +1,7 @@
 # Notes
 
 ## Open questions
-- **Who gets a limit that two instances ask for?** Taking over, as the ticket words it, gives `OLD`'s limit to `OLD` and to every instance that names it, which breaks rule 9. So the first to ask by `metered` holds it for the round, and the others get `0 0`, even `OLD` itself. A replacement gains nothing in a round in which `OLD` has already asked. Closing that gap would take a way for `OLD` to give a limit back.
-- **Should a rate under `report` go to only one instance too?** It doesn't now. Rule 6 is about rates at the estimated demand, and instances that divide the same traffic record no more for sharing a rate. But if several that name one `OLD` bring more traffic, they record more, as in any surge under `report`.
+None.
 
 ## Rules that must always hold
 1. Allotted bytes never add up to more than the budget, whatever sizes are reported, and no round has rates from two plans.
@@ -16,7 +15,7 @@
 9. The limits given for one round, over all instances and operations, never add up to more than the budget, whatever is sent or sent again.
 10. No default is higher than a rate or a limit that it stands for.
 11. An instance's exact limit covers its counted line's bytes at its rate, rounded down, so steady traffic isn't cut short.
-12. A fleet that never sends `OLD` gets exactly the replies that it got before there was such a field.
+12. While nobody sends `OLD`, every instance gets just its own rates and limits.
 13. Naming `OLD` never changes the measured demand.
 14. Nothing is taken over from another service.
 
@@ -29,8 +28,8 @@
 - An instance gets a rate above 0 only for an operation that it, or the `OLD` that it names, was counted for in the round before, since the plan has no bytes for traffic that it didn't count. So a new instance that replaces none, or one whose report was lost, goes without for a round more, and a restart of the server stops recording for a round or two.
 - An instance whose name lasts only a round records nothing unless it takes over, though its traffic is allotted bytes.
 - For each operation, a sender is answered from its own line of the round before, or if it has none, from `OLD`'s. Its new lines count under its own name. An unknown `OLD`, or the sender's own name, has no effect.
-- A counted line's limit goes to one instance in a round: the first whose `metered` request is answered from that line. Any other gets rate 0 as well as limit 0, since a limit of 0 alone allows a trace. That holds even if the limit is 0, or the first reply left the operation to its defaults.
-- A `report`, or a request that gets `clock` or `error`, holds no limit. A `report` gets its rates whoever holds the limits.
+- A counted line's limit goes to one instance in a round: the first whose `metered` request is answered from that line. Any other, even the line's own sender, gets rate 0 as well as limit 0, since a limit of 0 alone allows a trace. That holds even if the limit is 0, or the first reply left the operation to its defaults.
+- A `report`, or a request that gets `clock` or `error`, holds no limit. Under `report` every asker gets the rate, whoever holds the limit, and however many name one `OLD`.
 - A line that's over a quota in this round is still answered from the round before, so it can take over and hold a limit.
 - Running traces count against a limit, at the typical `TRACE_BYTES` until they end and their size is known.
 - An operation that nobody reported in the last round is allotted nothing. After six such rounds it's forgotten, and counts as never called.
