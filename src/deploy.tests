@@ -1,45 +1,69 @@
 // Fleets with steady traffic that deploy by README.md's steps, with the settings in example.json.
 import ./examples { example }
 import ./metered { answer, first }
-import ./report { Requests, TraceBytes }
+import ./report { Verb }
 import ./server { Server }
 
-// One instance's steady traffic. Its replacement starts in round `start`, and takes the traffic as
-// that round ends. Rounds are counted from the server's first, which is 0.
-data Seat { requests: Requests, trace_bytes: TraceBytes = 1000, start: Int }
+const rounds = 24
+const budget = 1_000_000
 
+type Service = checkout | billing | search
 type Generation = outgoing | incoming
 
-fn Seat.serving(self, round: Int) -> Generation {
-  if round <= @start { :outgoing } else { :incoming }
+// Rounds are counted from the server's first, which is 0, so a deploy then is one with a restart.
+type Start = Int where 0 <= it <= 12
+type TraceBytes = Int where 100 <= it <= 5000
+
+// One instance's steady traffic. Its replacement, if it has one, starts in round `start`, and takes
+// the traffic as that round ends. `verbs` has the word that each generation uses.
+data Seat {
+  service: Service = :checkout,
+  verbs: [Verb; 2] = [:report, :report],
+  requests: u16,
+  trace_bytes: TraceBytes = 1000,
+  start: Start?,
 }
 
-// These are README.md's steps.
-fn Seat.sends(self, generation: Generation, round: Int) -> Bool {
+fn Seat.serving(self, round: Int) -> Generation {
+  if @start is some(start) and round > start { :incoming } else { :outgoing }
+}
+
+// These are README.md's steps. Returns the word that an instance sends in a round, if it sends any.
+fn Seat.verb(self, generation: Generation, round: Int) -> Verb? {
+  has_started = @start is some(start) and round >= start
   match generation {
-    :outgoing => round < @start
-    :incoming => round >= @start
+    :outgoing => if has_started { none } else { @verbs[0] }
+    :incoming => if has_started { @verbs[1] } else { none }
   }
 }
 
-// Sends an instance's true count for the round before, and returns the line that it's told.
-fn Seat.ask(self, edit server: Server, number: Int, generation: Generation, round: Int) -> Text {
-  replaced = if generation is :incoming { " outgoing-{number}" } else { "" }
-  header = "report 7 checkout {generation.name}-{number} {first + round - 1}{replaced}"
-  requests = if @serving(round - 1) == generation { @requests } else { 0 }
-  datagram = "{header}\n{requests} 0 {@trace_bytes} POST /orders"
-  answer(edit server, first + round, datagram).lines()[1]
+// The line that an instance was told in `round`.
+data Told { seat: Seat, generation: Generation, round: Int, line: Text }
+
+// In each round, every instance that's running sends its true count for the round before.
+fn run(seats: [Seat], order: [Generation] = [:outgoing, :incoming]) -> List<Told> {
+  var server = Server(example), told = List<Told>()
+  for round in 0..rounds {
+    for number, seat in seats {
+      for generation in order {
+        verb = seat.verb(generation, round) else continue
+        sender = "{seat.service.name} {generation.name}-{number}"
+        replaced = if generation is :incoming { " outgoing-{number}" } else { "" }
+        requests = if seat.serving(round - 1) == generation { seat.requests } else { 0 }
+        header = "{verb.name} 7 {sender} {first + round - 1}{replaced}"
+        datagram = "{header}\n{requests} 0 {seat.trace_bytes} POST /orders"
+        line = answer(edit server, first + round, datagram).lines()[1]
+        told.push(Told { seat, generation, round, line })
+      }
+    }
+  }
+
+  told
 }
 
 fn expect_steady_rate(seats: [Seat]) {
-  var server = Server(example)
-  for round in 0..24 {
-    for number, seat in seats {
-      for generation in Generation.all.filter(each => seat.sends(each, round)) {
-        expect seat.ask(edit server, number, generation, round)
-          == "{if round == 0 { "0" } else { "0.05" }} POST /orders"
-      }
-    }
+  for told in run(seats) {
+    expect told.line == "{if told.round == 0 { "0" } else { "0.05" }} POST /orders"
   }
 }
 
@@ -50,4 +74,43 @@ test "a deploy leaves the rate as it was, at any pace" {
 
 test "so does one in which the server has just restarted" {
   expect_steady_rate([Seat { requests: 20_000, start: 0 }])
+}
+
+// The bytes that the instance records in the next round, leaving out the trace that passes a limit.
+fn Told.stored(self) -> Int {
+  if @seat.serving(@round + 1) != @generation { return 0 }
+  fields = @line.words().list()
+  billionths = ((fields[0].to_float() else panic("not a rate")) * 1e9).round().to_int() else never
+  sampled = billionths * @seat.requests * @seat.trace_bytes / 1_000_000_000
+  if fields[1].to_int() is some(limit) { min(sampled, limit) } else { sampled }
+}
+
+fn overspending(told: [Told], round: Int) -> Int {
+  max(told.filter(each => each.round == round).sum(each => each.stored()) - budget, 0)
+}
+
+type Seats = List<Seat> where it.size <= 6
+
+test "no round of a deploy overspends more than it would without one" (
+  seats: Seats,
+  only_verb: Verb?,
+  is_incoming_first: Bool,
+) {
+  fleet = seats.map(seat => if only_verb is some(verb) {
+    Seat { ..seat, verbs: [verb; 2] }
+  } else {
+    seat
+  })
+
+  order: [Generation; 2] = if is_incoming_first {
+    [:incoming, :outgoing]
+  } else {
+    [:outgoing, :incoming]
+  }
+
+  with_deploy = run(fleet, order)
+  without = run(fleet.map(seat => Seat { ..seat, start: none }))
+  for round in 0..rounds {
+    expect overspending(with_deploy, round) <= overspending(without, round)
+  }
 }
