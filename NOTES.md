@@ -1,7 +1,7 @@
 # Notes
 
 ## Open questions
-None.
+- **How does a service that uses both words deploy?** The ticket gives a step for each word. But an old `metered` instance that just stops raises the rates of its service's `report` instances, which overspend, against rule 15. So README.md has such a service go by the step for `report`, with its old instances sending that word at the end.
 
 ## Rules that must always hold
 1. Allotted bytes never add up to more than the budget, whatever sizes are reported, and no round has rates from two plans.
@@ -18,6 +18,7 @@ None.
 12. While nobody sends `OLD`, every instance gets just its own rates and limits.
 13. Naming `OLD` never changes the measured demand.
 14. Nothing is taken over from another service.
+15. A deploy by README.md's steps, with steady traffic and no counts lost, overspends no more than the same fleet does without a deploy. The step for `metered` loses counts, so there a round can store the budget plus one trace for each counted line.
 
 ## Other rules
 - Nobody signs in. Anyone who can reach the port can report as any service in the config. That can change the rates and limits of the service's team, take over its instances' limits, and use up what other teams would have borrowed or had as headroom, but it can't touch their guaranteed shares.

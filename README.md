@@ -130,17 +130,24 @@ Each operation is taken by itself. If the sender was counted for it in the round
 **In a deploy:**
 1. Upgrade the server first, since an older one answers `OLD` with `bad-line 1`.
 2. Give each new instance the name of a different old one.
-3. Have the old one send its last request in one round, N − 1, and the new one its first in the next, N. Any later, and there's nothing left to take over.
-4. In that request, list every operation, with a count of 0 if there's nothing to count yet. The reply is for round N + 1.
+3. Have the new one send its first request in some round N, and the old one go on at least through N − 1. Any later, and there's nothing left to take over.
+4. In that request, list every operation, with a count of 0 if there's nothing to count yet. The reply is for round N + 1, so leave the traffic with the old one until round N ends if you can.
+5. Stop the old one:
+   - **Under `report`, it goes on reporting until it has reported its last round of traffic.** If it serves until round N ends, its last request is in N + 1. The server can't know traffic that nobody reports, and would raise the rates.
+   - **Under `metered`, its last request is in round N − 1,** which leaves its limits to the new one. Its last two rounds go unreported, so rates can rise, but the limits still hold the budget, to within one trace for each counted line.
+   - If the service uses both words, before or after the deploy, go by the step for `report`, since those instances have no limits to stop them. From round N on, have every old one send `report`, which holds no limit.
+
+While both instances report, each has its own lines, so **the overlap needs room in `lines_per_team`.** Replacing a whole team at once doubles its lines.
 
 **The gaps that remain:**
-- A new instance records nothing in round N. The old one has rates until that round ends, so leave the traffic with it until then if you can.
+- **Counts that are lost in a crash or a restart still make rates too high,** whether it's an instance's or the server's. Under `report`, that can store many times the budget.
+- A new instance records nothing in round N, though the old one has rates until that round ends.
 - If the old one has already sent `metered` in round N, it keeps those limits, even if it then stops. The new one waits a round, as it would without `OLD`.
 - A limit is taken over for only one round. After that, the new instance's limits come from its own lines, and a line with no requests beside busy ones earns only headroom, which is 0 when the budget is used up. So its limits are low in round N + 2, and until it has reported a whole round of traffic. Its rates don't dip.
 
 ## What's proved, and what's tested
 
-These rules are proved for every config, and for any series of requests and rounds in one run of the server. **They're about reported traffic, and not about what's really stored.** Traffic that nobody reports makes rates too high. That includes an old instance's last two rounds in a [deploy](#deploys), so under `report` a deploy can store more than the budget even if traffic is steady (REVIEWS.md).
+These rules are proved for every config, and for any series of requests and rounds in one run of the server. **They're about reported traffic, and not about what's really stored.** Traffic that nobody reports makes rates too high.
 
 - **Counting.** An instance's first line about an operation in a round counts exactly once, for its service's team, unless it's over a quota. A repeat adds nothing, even if it gives a larger size, and `OLD` makes no difference. The quota of lines is the config's, and no report changes another team's counts.
 - **Rounds.** A report is accepted in only one round. A round never comes back, or gets a second plan. A plan is the division of one round's budget among the operations that were counted in the last round.
@@ -161,6 +168,7 @@ Only tested:
 - That the server keeps the counts of every request that it answers with rates or limits, with or without `OLD`. The proofs say only how a report is counted.
 - That a request which gets `clock` or `error` takes nobody's limit.
 - That an instance which reads the replies gets what was meant. Generated fleets, in generated configs, add up what they're told, default rates included, and set it against the budget. They check the shares, minimums and limits too, all from a log of what they sent.
+- That a [deploy](#deploys) by these steps, with steady traffic, overspends no more than the same fleet without one. Under `metered`, the test leaves out the one trace that passes each limit.
 - Reading reports and the config, and the choice of what to leave out of a reply. That includes that `limits` lists as many lines as fit, keeps ties in order, and always lists a line that's sent alone.
 - The weight for errors, and that shares beyond the guaranteed ones follow the weights. The division is compared with dealing out bytes one at a time.
 - That an idle operation is forgotten after exactly six unreported rounds.

@@ -29,12 +29,15 @@ fn Seat.serving(self, round: Int) -> Generation {
 }
 
 // These are README.md's steps. Returns the word that an instance sends in a round, if it sends any.
-fn Seat.verb(self, generation: Generation, round: Int) -> Verb? {
+fn Seat.verb(self, generation: Generation, round: Int, fleet: [Seat]) -> Verb? {
   has_started = @start is some(start) and round >= start
-  match generation {
-    :outgoing => if has_started { none } else { @verbs[0] }
-    :incoming => if has_started { @verbs[1] } else { none }
+  if generation is :incoming {
+    return if has_started { @verbs[1] } else { none }
   }
+
+  if not has_started { return @verbs[0] }
+  is_metered = fleet.all(seat => seat.service != @service or not seat.verbs.has(:report))
+  if not is_metered and @serving(round - 1) is :outgoing { :report } else { none }
 }
 
 // The line that an instance was told in `round`.
@@ -46,7 +49,7 @@ fn run(seats: [Seat], order: [Generation] = [:outgoing, :incoming]) -> List<Told
   for round in 0..rounds {
     for number, seat in seats {
       for generation in order {
-        verb = seat.verb(generation, round) else continue
+        verb = seat.verb(generation, round, seats) else continue
         sender = "{seat.service.name} {generation.name}-{number}"
         replaced = if generation is :incoming { " outgoing-{number}" } else { "" }
         requests = if seat.serving(round - 1) == generation { seat.requests } else { 0 }
