@@ -63,6 +63,36 @@ test "once a call is remembered, its size counts and the listed one doesn't" {
   }
 }
 
+test "a huge trace counts for six rounds, and then its operation is like a never-called one" {
+  var server = Server(example)
+  _ = send(edit server, 1, "{orders}\n1 0 50000000 POST /export")
+  for round in 2..=12 {
+    expect send(edit server, round, "{orders}\n0 0 5000 POST /export")
+      == if round <= 7 {
+        "0\n0.01095 POST /export\n0.022625 POST /orders\n"
+      } else {
+        "0\n0.04975 POST /orders\n1 POST /export\n"
+      }
+  }
+}
+
+test "an idle operation's trace has the largest size that was counted, which a repeat can't raise" {
+  var server = Server(example)
+  for round in 1..=8 {
+    reply = send(
+      edit server,
+      round,
+      "{orders}\n{if round == 1 { "1 0 5000" } else { "0 0 3000" }} POST /export",
+    )
+    for size in [8000, 90_000] {
+      _ = send(edit server, round, "0 0 {size} POST /export", "checkout web-2")
+    }
+
+    if round == 7 { expect reply == "0\n0.04975 POST /orders\n1 POST /export\n" }
+    if round == 8 { expect reply == "0\n0.0496 POST /orders\n1 POST /export\n" }
+  }
+}
+
 test "an operation with huge traces has a minimum of only a tenth of the budget" {
   expect second_reply("{orders}\n5 0 1000000 POST /export")
     == "0\n0.022625 POST /orders\n0.1095 POST /export\n"

@@ -109,6 +109,16 @@ test "limits follow the last round's lines, while the rate follows the busiest r
   }
 }
 
+test "a huge trace has no part in the limits once it's more than six rounds old" {
+  var server = Server(example)
+  _ = send(edit server, first, web_1, "{orders}\n1 0 50000000 POST /export")
+  lines = "{orders}\n0 0 5000 POST /export"
+  for round in second..first + 7 { _ = send(edit server, round, web_1, lines) }
+
+  expect send(edit server, first + 7, web_1, lines)
+    == "0 0\n0.04975 995000 POST /orders\n1 5000 POST /export\n"
+}
+
 fn routes(count: Size, fields: Str) -> Text {
   List.filled_by(count, n => "{fields} GET /api/v2/listings/route-{100 + n}\n").join("")
 }
