@@ -378,3 +378,31 @@ test "and for a crowded instance that's replaced twice over, whichever asks firs
   steps.swap(2, each(2..5))
   run_fleet(setup, steps)
 }
+
+// A batch's sender goes through its `habits` over and over, one in each round.
+type Habit = idle | silent | busy
+data Sender { batch: Batch, habits: List<Habit> } where not habits.is_empty()
+type Senders = List<Sender> where it.size <= 4
+
+test "calls that are more than six rounds old change no rate or limit" (
+  setup: Setup,
+  senders: Senders,
+  old_trace_bytes: report.TraceBytes,
+) {
+  var with_past = Fleet(setup).server, without = Fleet(setup).server
+  for sender in senders {
+    calls = sender.batch.entries(1).map(entry => Entry { ..entry, trace_bytes: old_trace_bytes })
+    _ = ask(edit with_past, 1, sender.batch.verb, calls)
+  }
+
+  for round in 2..=10 {
+    for sender in senders {
+      habit = sender.habits[round % sender.habits.size]
+      if habit is :silent { continue }
+      entries = sender.batch.entries(round, is_idle: habit is :idle)
+      told = ask(edit with_past, round, sender.batch.verb, entries)
+      told_without = ask(edit without, round, sender.batch.verb, entries)
+      if round >= 8 { expect told == told_without }
+    }
+  }
+}

@@ -57,6 +57,10 @@ pub spec fn Team.saw(self, operation: Operation, sample: Sample) -> Bool {
 
 spec fn Team.is_recent(self, sample: Sample) -> Bool { @last_closed - sample.round < 6 }
 
+spec fn Team.saw_recently(self, operation: Operation, sample: Sample) -> Bool {
+  @saw(operation, sample) and @is_recent(sample)
+}
+
 pub fn Team.new(take name: Name, weight: Weight, max_lines: LineQuota) -> Team {
   claim result.weight == weight and result.open.tallies.is_empty()
   claim result.name == name and result.open.max_lines == max_lines
@@ -226,8 +230,7 @@ pub fn Team.move_on(edit self, from: Round, to: Round) {
   if to - from > 1 { @close(to - 1) }
 }
 
-// True if `need` is what the operation's reports call for, going by `sample`. That has to be the
-// busiest of the last six rounds, or if it was idle in all of those, the last one with a call.
+// True if `need` is what `sample` calls for, and that's the busiest of the last six rounds.
 spec fn Team.is_estimate(
   self,
   operation: Operation,
@@ -236,24 +239,16 @@ spec fn Team.is_estimate(
   minimum_traces: MinimumTraces,
   max_minimum: Bytes,
 ) -> Bool {
-  if not @saw(operation, sample) { return false }
-  if @is_recent(sample) {
-    need.demand == sample.traffic.bytes
-      and need.minimum == min(sample.cost(minimum_traces), max_minimum)
-      and every other: Sample {
-        if @saw(operation, other) and @is_recent(other) { other.traffic.bytes <= need.demand }
-      }
-  } else {
-    need.demand == sample.cost(1)
-      and need.minimum == min(need.demand, max_minimum)
-      and every other: Sample {
-        if @saw(operation, other) { other.round <= sample.round }
-      }
-  }
+  @saw_recently(operation, sample)
+    and need.demand == sample.traffic.bytes
+    and need.minimum == min(sample.cost(minimum_traces), max_minimum)
+    and every other: Sample {
+      if @saw_recently(operation, other) { other.traffic.bytes <= need.demand }
+    }
 }
 
-// True if `need` is what the operation calls for. With no call to go by, that's one trace of the
-// largest size that was counted in the last round.
+// True if `need` is what the operation calls for. With no call in the last six rounds, that's one
+// trace of the largest size that was counted in the last round.
 spec fn Team.is_need(
   self,
   operation: Operation,
@@ -261,7 +256,7 @@ spec fn Team.is_need(
   minimum_traces: MinimumTraces,
   max_minimum: Bytes,
 ) -> Bool {
-  if @histories.has(operation) {
+  if any call: Sample { @saw_recently(operation, call) } {
     any sample: Sample {
       @is_estimate(operation, sample, need, minimum_traces, max_minimum)
     }
