@@ -19,6 +19,7 @@
 13. Naming `OLD` never changes the measured demand.
 14. Nothing is taken over from another service.
 15. A deploy by README.md's steps, with steady traffic and no counts lost, overspends no more than the same fleet does without a deploy. The step for `metered` loses counts, so there a round can store the budget plus one trace for each counted line.
+16. A call that's more than six rounds old changes no rate or limit.
 
 ## Other rules
 - Nobody signs in. Anyone who can reach the port can report as any service in the config. That can change the rates and limits of the service's team, take over its instances' limits, and use up what other teams would have borrowed or had as headroom, but it can't touch their guaranteed shares.
@@ -33,10 +34,9 @@
 - A `report`, or a request that gets `clock` or `error`, holds no limit. Under `report` every asker gets the rate, whoever holds the limit, and however many name one `OLD`.
 - A line that's over a quota in this round is still answered from the round before, so it can take over and hold a limit.
 - Running traces count against a limit, at the typical `TRACE_BYTES` until they end and their size is known.
-- An operation that nobody reported in the last round is allotted nothing. After six such rounds it's forgotten, and counts as never called.
-- An idle operation's one trace has the average size of the last round in which it was called.
-- An operation that was counted in the last round, and of which the server remembers no call, is planned like an idle one: its demand is one trace, and its weight is 1. That trace's size is the largest `TRACE_BYTES` among its counted lines of that round. A restart forgets every call.
-- Never-called operations have no joint cap. Each has its own minimum, however many there are.
+- An operation that nobody reported in the last round is allotted nothing.
+- A restart forgets every call, so each operation is planned as never called until its next one is counted.
+- Idle and never-called operations have no joint cap. Each has its own minimum, however many there are.
 - In each round, a team can report 10,000 operations and `lines_per_team` lines, and an operation can have 10^14 bytes. A later line isn't counted, so it earns no rate, and the reply doesn't say why.
 - A refused line isn't remembered, so a later one from that instance can count as its first, and isn't a repeat.
 - `metered` is counted, refused and logged just as `report` is. A line that's counted under either word makes later ones repeats under both, and earns a limit.

@@ -53,7 +53,7 @@ A line that's over a quota (NOTES.md) isn't counted, and earns no rate or limit.
 
 ## How the budget is divided
 
-1. An operation's **demand** is the bytes that recording all of its requests would have taken, in the busiest of its last six rounds. If it was idle in all six, or has never been called, its demand is one trace.
+1. An operation's **demand** is the bytes that recording all of its requests would have taken, in the busiest of its last six rounds. If it was idle in all six, or has never been called, its demand is one trace, of the largest `TRACE_BYTES` among its counted lines of the last round.
 2. Its **minimum** is `minimum_traces` traces, or its whole demand if that's less, and at most a tenth of the round's budget, rounded up. Minimums are paid from the reserve. If they don't all fit, teams divide the reserve by weight.
 3. A team's **guaranteed share** is its part, by weight, of the budget outside the reserve. What it can't use pays any minimums that are still short, and then goes to the others by weight.
 4. A team pays its operations' minimums first, out of all that it gets, and divides the rest among them by weight. If it can't pay them all, it divides its bytes among the minimums by weight. An operation's weight is 1, plus 1 for each whole percent of its requests that failed in its worst recent round, up to 10.
@@ -90,7 +90,7 @@ A datagram that doesn't begin with `report ID` or `metered ID` gets no reply.
 
 A reply is at most 1,200 bytes. `DEFAULT` is for the operations **of that report** which didn't fit, and is the lowest of their rates. To get their exact rates, send their lines again in a smaller report. An operation that the instance didn't report has rate 0.
 
-An instance should report at a random point in the first half of each round, list every operation even if its count is 0, and send again until it gets a reply. **Give a realistic `TRACE_BYTES` with a count of 0.** Until the server has seen a call, it sets aside one trace of the largest size that any instance gave. If the reply leaves operations out, it should send those lines again until each is listed, since the default can be far too low. It can split its lines over any number of reports. Once a line is counted, the instance's later ones about that operation are ignored for the round, so repeats are always safe.
+An instance should report at a random point in the first half of each round, list every operation even if its count is 0, and send again until it gets a reply. **Give a realistic `TRACE_BYTES` with a count of 0.** If the server has seen no call in the last six rounds, it sets aside one trace of the largest size that any instance gave. If the reply leaves operations out, it should send those lines again until each is listed, since the default can be far too low. It can split its lines over any number of reports. Once a line is counted, the instance's later ones about that operation are ignored for the round, so repeats are always safe.
 
 ## Byte limits
 
@@ -151,7 +151,7 @@ These rules are proved for every config, and for any series of requests and roun
 
 - **Counting.** An instance's first line about an operation in a round counts exactly once, for its service's team, unless it's over a quota. A repeat adds nothing, even if it gives a larger size, and `OLD` makes no difference. The quota of lines is the config's, and no report changes another team's counts.
 - **Rounds.** A report is accepted in only one round. A round never comes back, or gets a second plan. A plan is the division of one round's budget among the operations that were counted in the last round.
-- **Demand.** An operation's demand is what was counted in the busiest of its last six rounds. If it was idle in all six, it's one trace, of the average size in its last round with a call. If the server remembers no call, it's one trace of the largest size that was counted in the last round.
+- **Demand.** An operation's demand is what was counted in the busiest of its last six rounds. If it had no call in those, it's one trace of the largest size that was counted in the last round, and its weight is 1.
 - **The budget.** A plan never allots more than the budget, and leaves nothing over while there's demand for it. No operation is allotted more than its demand, and its rate is the highest at which that demand fits in its bytes.
 - **Guaranteed shares.** Each team is allotted its own if it can use it, whatever the others ask for.
 - **Minimums.** An operation's minimum is `minimum_traces` of its busiest round's traces, but no more than its demand, or a tenth of the budget, rounded up.
@@ -171,7 +171,7 @@ Only tested:
 - That a [deploy](#deploys) by these steps, with steady traffic, overspends no more than the same fleet without one. Under `metered`, the test leaves out the one trace that passes each limit.
 - Reading reports and the config, and the choice of what to leave out of a reply. That includes that `limits` lists as many lines as fit, keeps ties in order, and always lists a line that's sent alone.
 - The weight for errors, and that shares beyond the guaranteed ones follow the weights. The division is compared with dealing out bytes one at a time.
-- That an idle operation is forgotten after exactly six unreported rounds.
+- That a call which is more than six rounds old changes no rate or limit. The proofs show that for demand, but not for weights.
 - That the log has one line in a round for each team that's over a quota, whatever other teams send.
 - That a reply is at most three times the size of its request.
 - Keeping time, and that a restart gives out no bytes for a round that was already planned.

@@ -54,12 +54,13 @@ test "many never-called operations don't pull the default to 0" {
   expect lines[2..].all(line => line.starts_with("1 GET /api/v2/listings/route-"))
 }
 
-test "once a call is remembered, its size counts and the listed one doesn't" {
+test "while a call is remembered, its size counts and the listed one doesn't" {
   var server = Server(example)
   for round in 1..=12 {
     refunds = if round == 2 { "1 0 2000" } else { "0 0 5000" }
     reply = send(edit server, round, "{orders}\n{refunds} POST /refunds")
-    if round >= 3 { expect reply == "0\n0.0499 POST /orders\n1 POST /refunds\n" }
+    rate = if round <= 8 { "0.0499" } else { "0.04975" }
+    if round >= 3 { expect reply == "0\n{rate} POST /orders\n1 POST /refunds\n" }
   }
 }
 

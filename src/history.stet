@@ -15,31 +15,21 @@ pub type MinimumTraces = Int where 1 <= it <= 10_000
 // A round in which the operation was called.
 pub data Sample { round: Round, traffic: Traffic } where traffic.requests > 0
 
-// `latest` outlives its place in `recent`, to say how large a trace of an idle operation is.
-pub type History {
-  pub readonly recent: List<Sample>,
-  pub readonly latest: Sample,
-  pub readonly last_reported: Round,
-}
+pub type History { pub readonly recent: List<Sample> }
 
 fn is_recent(round: Round, now: Round) -> Bool { now - round < rounds_remembered }
 
 pub fn History.new(first: Sample) -> History {
-  claim result.recent == [first] and result.latest == first and result.last_reported == first.round
+  claim result.recent == [first]
 
-  History { recent: [first], latest: first, last_reported: first.round }
+  History { recent: [first] }
 }
 
 // True if this is `before` with one more round: the round's calls are added, those from six or more
 // rounds ago are dropped, and the others are kept.
 pub spec fn History.follows(self, before: History, round: Round, traffic: Traffic) -> Bool {
   kept = before.recent.filter(sample => round - sample.round < 6)
-  @last_reported == round
-    and if traffic.requests > 0 {
-      @latest == Sample { round, traffic } and @recent == kept + [@latest]
-    } else {
-      @latest == before.latest and @recent == kept
-    }
+  if traffic.requests > 0 { @recent == kept + [Sample { round, traffic }] } else { @recent == kept }
 }
 
 // Call this once for each round in which the operation was reported, even with no requests.
@@ -48,19 +38,14 @@ pub fn History.add(edit self, round: Round, traffic: Traffic) {
   claim if traffic.requests > 0 { @recent.has(Sample { round, traffic }) }
   claim @follows(old self, round, traffic)
 
-  @last_reported = round
   @recent.retain(sample => is_recent(sample.round, round))
-  if traffic.requests > 0 {
-    @latest = Sample { round, traffic }
-    @recent.push(@latest)
-  }
+  if traffic.requests > 0 { @recent.push(Sample { round, traffic }) }
 }
 
-// True once no instance has mentioned the operation for a while.
-pub fn History.is_abandoned(self, now: Round) -> Bool {
-  claim result == (now - @last_reported >= 6)
+pub fn History.has_recent_call(self, now: Round) -> Bool {
+  claim result == any sample in @recent { now - sample.round < 6 }
 
-  not is_recent(@last_reported, now)
+  @recent.any(sample => is_recent(sample.round, now))
 }
 
 // What it takes to record `traces` of the sample's requests, or all of them if there are fewer.
@@ -87,28 +72,25 @@ pub fn idle_need(trace_bytes: Total) -> Need {
 
 // The minimum here is before the cap, which depends on the budget.
 pub fn History.need(self, minimum_traces: MinimumTraces) -> Need {
+  proved require not @recent.is_empty()
   claim 1 <= result.demand <= census.max_total
 
   // The demand covers every recent round, and is no more than one of them really had.
   claim every sample in @recent { result.demand >= sample.traffic.bytes }
-  claim if @recent.is_empty() {
-    result.demand == @latest.cost(1)
-  } else {
-    any sample in @recent { result.demand == sample.traffic.bytes }
-  }
+  claim any sample in @recent { result.demand == sample.traffic.bytes }
 
   // The minimum pays for `minimum_traces` of that same round's traces.
-  claim @recent.is_empty() or any sample in @recent {
+  claim any sample in @recent {
     result.demand == sample.traffic.bytes and result.minimum == sample.cost(minimum_traces)
   }
 
-  // It's never nothing, and it's enough to record every request of a rare or idle operation.
+  // It's never nothing, and it's enough to record every request of a rare operation.
   claim result.minimum >= 1
   claim if every sample in @recent { sample.traffic.requests <= minimum_traces } {
     result.minimum == result.demand
   }
 
-  busiest = @recent.max_by(sample => sample.traffic.bytes) else return idle_need(@latest.cost(1))
+  busiest = @recent.max_by(sample => sample.traffic.bytes) else never
 
   var weight: Weight = 1
   for sample in @recent { weight = max(weight, sample.weight()) }

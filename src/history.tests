@@ -20,12 +20,12 @@ test "demand rises at once, and falls after six rounds" {
   expect history.need(5).demand == 1000
 }
 
-test "an idle operation needs one trace, for as long as it's reported" {
+test "a call is recent for six rounds, whether or not its operation is still reported" {
   var history = history_of(traffic(1000))
-  history.add(500, traffic(0))
-  expect history.need(5) == Need { minimum: 100, demand: 100, weight: 1 }
-  expect not history.is_abandoned(505)
-  expect history.is_abandoned(506)
+  for round in 2..each(2, 7) { history.add(round, traffic(0)) }
+
+  expect history.has_recent_call(6)
+  expect not history.has_recent_call(7)
 }
 
 test "errors add weight, up to ten" {

@@ -83,34 +83,25 @@ pub fn Logbook.limits(
   limits
 }
 
-data Calls { round: Int, requests: Int, bytes: Int }
+data Calls { requests: Int, bytes: Int }
 
 fn Calls.cost(self, traces: Int) -> Int { min(@bytes, (traces * @bytes).ceil_div(@requests)) }
 
 // `entries` are all about one operation.
 fn estimate(entries: [Entry], now: Int, minimum_traces: Int) -> Estimate {
-  var called = List<Calls>(), last_reported = 0
-  for lines in entries.chunks_by(entry => entry.round) {
-    round = lines[0].round
-    if round >= now { break }
-    rounds_missed = round - last_reported - 1
-    if rounds_missed >= 6 { called.clear() }
-    last_reported = round
-
+  var recent = List<Calls>()
+  for round in now - 6..now {
+    lines = entries.filter(entry => entry.round == round)
     requests = lines.sum(line => line.requests)
     bytes = lines.sum(line => line.requests * line.trace_bytes)
-    if requests > 0 { called.push(Calls { round, requests, bytes }) }
+    if requests > 0 { recent.push(Calls { requests, bytes }) }
   }
 
-  latest = called.last() else {
+  most = recent.map(calls => calls.bytes).max() else {
     sizes = entries.filter(entry => entry.round == now - 1).map(entry => entry.trace_bytes)
     largest = sizes.max() else never
     return Estimate { demand: largest, minimum: largest }
   }
-
-  recent = called.filter(calls => calls.round >= now - 6)
-  most = recent.map(calls => calls.bytes).max()
-    else return Estimate { demand: latest.cost(1), minimum: latest.cost(1) }
 
   busiest = recent.first_where(calls => calls.bytes == most) else never
   Estimate { demand: most, minimum: busiest.cost(minimum_traces) }

@@ -60,18 +60,18 @@ test "a never-called operation has the last round's size, and a rate only where 
   expect sampler.grants.by_operation.values().map(grant => grant.demand) == [200]
 }
 
-test "an idle operation's trace has the average size of its last calls, rounded up" {
+test "an idle operation's trace has the size that's listed, whatever its last calls had" {
   var sampler = Sampler(two_teams)
   _ = sampler.send(1, "shop a", "9 0 900 idle")
   _ = sampler.send(2, "shop a", "2 0 100 idle")
   _ = sampler.send(2, "shop b", "1 0 200 idle")
   for round in 3..=9 { _ = sampler.send(round, "shop a", "0 0 5000 idle") }
 
-  expect sampler.grants.by_operation.values().map(grant => grant.demand) == [134]
+  expect sampler.grants.by_operation.values().map(grant => grant.demand) == [5000]
 }
 
-test "an operation that's left out for six rounds is forgotten" {
-  (round, demand) = each((7, 100), (8, 300))
+test "a call is forgotten after six rounds, even if its operation was left out of them" {
+  (round, demand) = each((6, 700), (7, 300), (8, 300))
   var sampler = Sampler(two_teams)
   _ = sampler.send(1, "shop a", "7 0 100 idle")
   _ = sampler.send(round, "shop a", "0 0 300 idle")

@@ -29,25 +29,22 @@ pub type Team {
   }
   // The histories have nothing that wasn't reported.
   claim every operation, history in @histories {
-    @saw(operation, history.latest) and every sample in history.recent { @saw(operation, sample) }
+    every sample in history.recent { @saw(operation, sample) and sample.round <= @last_closed }
   }
-  // They miss nothing from an operation's last six rounds, and keep nothing older as recent.
+  // They miss nothing from the last six rounds.
   claim every operation: Operation {
     every sample: Sample {
-      if @saw(operation, sample) {
-        if @histories.get(operation) is some(history) {
-          history.recent.has(sample) == (history.last_reported - sample.round < 6)
-            and sample.round <= history.latest.round
-        } else {
-          not @is_recent(sample)
-        }
+      if @saw_recently(operation, sample) {
+        @histories.get(operation) is some(history) and history.recent.has(sample)
       }
     }
   }
-  // They're up to date.
+  // Each has a call from those rounds, and one that's in the plan has nothing older.
   claim every operation, history in @histories {
-    history.latest.round <= history.last_reported <= @last_closed
-      and if @closed.tallies.has(operation) { history.last_reported == @last_closed }
+    (any sample in history.recent { @is_recent(sample) })
+      and if @closed.tallies.has(operation) {
+        every sample in history.recent { @is_recent(sample) }
+      }
   }
 
 // True if the sample is what was counted for the operation in that round.
@@ -150,16 +147,6 @@ pub fn Team.close(edit self, round: Round) {
   claim identical(@closed, old @open) and @open.tallies.is_empty() and @weight == old @weight
   claim identical(@past, (old @past).with_entry(round, old @open)) and @last_closed == round
 
-  // An operation is known from its first call, until it has gone unreported for six rounds.
-  claim every operation: Operation {
-    @histories.has(operation)
-      == if (old @histories).get(operation) is some(history) {
-        @closed.tallies.has(operation) or round - history.last_reported < 6
-      } else {
-        @closed.traffic(operation).requests > 0
-      }
-  }
-
   @closed = replace(edit @open, Census(@open.max_lines))
   @past = proof_only(@past.with_entry(round, @closed))
   @last_closed = proof_only(round)
@@ -180,7 +167,7 @@ pub fn Team.close(edit self, round: Round) {
   }
 
   spec updated = @histories
-  @histories.retain((_, history) => not history.is_abandoned(round))
+  @histories.retain((_, history) => history.has_recent_call(round))
   prove every operation, history in @histories { updated.get(operation) == history }
   prove every operation, history in @histories {
     every sample in history.recent {
@@ -194,10 +181,7 @@ pub fn Team.close(edit self, round: Round) {
 spec fn is_updated(after: History?, before: History?, round: Round, traffic: Traffic) -> Bool {
   history = after else return before is none and traffic.requests == 0
   if before is some(earlier) { return history.follows(earlier, round, traffic) }
-  history.recent == [history.latest]
-    and history.latest.traffic == traffic
-    and history.latest.round == round
-    and history.last_reported == round
+  traffic.requests > 0 and history.recent == [Sample { round, traffic }]
 }
 
 // True if this is `before` after going from round `from` to round `to`, with no reports between.
