@@ -119,3 +119,28 @@ test "when a team can't pay its minimums, large ones don't crowd out a small one
   expect second_reply("1 0 500 a{large}")
     == "0\n{List.filled_by(10, n => "0.9995 b{n}\n").join("")}1 a\n"
 }
+
+fn routes(from: Int, to: Int, fields: Str) -> Text {
+  List.filled_by(to - from + 1, n => "{fields} GET /api/v2/listings/route-{from + n}\n").join("")
+}
+
+// Sends `known` in two rounds running, with `added` in the second. The rounds have nine digits, as
+// real ones do, since these replies depend on the header's size.
+fn crowded_reply(known: Str, added: Str) -> Text {
+  var server = Server(example)
+  _ = send(edit server, 179_935_200, known)
+  send(edit server, 179_935_201, "{known}{added}")
+}
+
+test "a crowded reply gives every operation its exact rate, even if that only just fits" {
+  known = "{orders}\n{routes(100, 199, "1 0 1000")}"
+  expect crowded_reply(known, "{routes(200, 233, "0 0 1000")}0 0 1000 POST /refunds/bulk")
+    == "1\n{routes(200, 233, "0")}0 POST /refunds/bulk\n0.045 POST /orders\n"
+}
+
+test "a few long names don't silence many short ones" {
+  long = List.filled_by(5, n => "1 0 1000 {n.zero_pad(200)}\n").join("")
+  known = "{orders}\n{routes(100, 123, "1000 0 1000")}{long}"
+  expect crowded_reply(known, routes(200, 239, "0 0 1000"))
+    == "0\n0.00199 POST /orders\n{routes(100, 123, "0.0398")}1 {4.zero_pad(200)}\n"
+}
