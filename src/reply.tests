@@ -110,6 +110,81 @@ test "a reply silences no more operations than another safe one would shortchang
   }
 }
 
+// How well a reply serves its operations. Less is better, and the earlier fields come first.
+data Shortfall { leaves_out: Bool, lowers_a_rate: Bool, silenced: Int }
+
+Shortfall is Ordered
+
+fn shortfall(left_out: [OperationRate]) -> Shortfall {
+  default = left_out.map(each => each.rate).min() else 0
+  lowered = left_out.count(each => each.rate > default)
+  Shortfall {
+    leaves_out: not left_out.is_empty(),
+    lowers_a_rate: lowered > 0,
+    silenced: if default == 0 { lowered } else { 0 },
+  }
+}
+
+// Every reply that there could be, as its size from the default on, and its shortfall.
+fn all_replies(entries: [OperationRate]) -> List<(Int, Shortfall)> {
+  sizes = entries.map(each => line_size(each))
+  List.filled_by(2.pow(entries.size), subset => {
+    var size = 0, left_out = List<OperationRate>()
+    for at, each in entries {
+      if (subset >> at) % 2 == 1 { size += sizes[at] } else { left_out.push(entry("", each.rate)) }
+    }
+
+    default = left_out.map(each => each.rate).min() else 0
+    (rate_text(default).size + size, shortfall(left_out))
+  })
+}
+
+// There are few rates, so that operations share them, and their texts have several sizes.
+table Level | rate: Rate {
+  new       | 0
+  least     | 1
+  low       | 45_000_000
+  half      | 500_000_000
+  full      | full_rate
+}
+
+// Drawn numbers tend to be small, and names have to be long for a few to crowd a reply.
+type UnderLongest = Int where 0 <= it < 200
+
+data Drawn { under_longest: UnderLongest, level: Level }
+
+fn entries_for(crowd: [Drawn]) -> List<OperationRate> {
+  List.filled_by(crowd.size, at => {
+    entry(at.zero_pad(200 - crowd[at].under_longest), crowd[at].level.rate)
+  })
+}
+
+test "no reply that fits is better than the one that's sent" (crowd: [Drawn; 9]) {
+  entries = entries_for(crowd)
+  replies = all_replies(entries)
+
+  // A longer ID leaves less room, so this goes past the edge of many replies, a byte at a time.
+  for digits in 1..=19 {
+    id = u64(10.pow(digits - 1))
+    room = 1200 - "rates {id} 42 6400 10000 \n".size
+    best = replies.filter(((size, _)) => size <= room).map(((_, each)) => each).min() else never
+    reply = rates(id, noon, entries)
+    left_out = entries.filter(each => not reply.contains(" {each.name}\n"))
+    expect reply.size <= 1200 and shortfall(left_out) == best
+    expect rate_in(reply, "unlisted") == (left_out.map(each => each.rate).min() else 0)
+  }
+}
+
+test "sending the left-out lines again ends with each listed" (crowd: List<Drawn>) {
+  var waiting = entries_for(crowd)
+  while not waiting.is_empty() {
+    reply = rates(7, noon, waiting)
+    left_out = waiting.filter(each => not reply.contains(" {each.name}\n"))
+    expect left_out.size < waiting.size
+    waiting = left_out
+  }
+}
+
 fn limited(name: Str, rate: Rate, limit: Bytes) -> OperationLimit {
   OperationLimit { name, rate, limit }
 }
