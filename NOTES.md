@@ -2,6 +2,7 @@
 
 ## Open questions
 - **How does a service that uses both words deploy?** The ticket gives a step for each word. But an old `metered` instance that just stops raises the rates of its service's `report` instances, which overspend, against rule 15. So README.md has such a service go by the step for `report`, with its old instances sending that word at the end.
+- **May a default be rounded down to make it fit?** It isn't now: it's exactly the lowest rate that's left out, as README.md has always said, and rule 17 is judged among such replies. Fewer digits would save at most 8 bytes, which could now and then avoid a cut to 0.
 
 ## Rules that must always hold
 1. Allotted bytes never add up to more than the budget, whatever sizes are reported, and no round has rates from two plans.
@@ -20,6 +21,7 @@
 14. Nothing is taken over from another service.
 15. A deploy by README.md's steps, with steady traffic and no counts lost, overspends no more than the same fleet does without a deploy. The step for `metered` loses counts, so there a round can store the budget plus one trace for each counted line.
 16. A call that's more than six rounds old changes no rate or limit.
+17. No `rates` reply cuts more operations to 0 than it has to.
 
 ## Other rules
 - Nobody signs in. Anyone who can reach the port can report as any service in the config. That can change the rates and limits of the service's team, take over its instances' limits, and use up what other teams would have borrowed or had as headroom, but it can't touch their guaranteed shares.
@@ -44,7 +46,7 @@
 - Headroom is the unallotted bytes, divided by weight among the teams that had a line counted, and then equally among each team's lines. It isn't an allotment and changes no rate. A limit only stops what a rate would have recorded, so rule 6, which is about rates at the estimated demand, holds as before.
 - Each division behind a limit rounds down, and the odd bytes go to nobody.
 - The log has exactly one line in a round for each team that had a line refused, for any quota. It names the team, and the service of the first refused line.
-- A crowded `rates` reply leaves out the operations that lose the least rate by getting the default. One that's cut to 0 counts as losing a rate of 1.
+- A crowded `rates` reply always lists a line. If it needn't cut anything to 0, it leaves out operations whose rates are next to each other in order, choosing the run that loses the least rate. If it has to, it lists no rate of 0, and takes each of the others from the highest down, so long as the most that can be listed still fit. Neither is sure to lose the least rate in all.
 - A `limits` reply goes largest limit first, with ties in the request's order, and lists as many as fit in 1,200 bytes and three times the request's size. A line that's sent alone is always listed. The defaults are the lowest rate and the lowest limit that were left out, or `0 0` if none was.
 - A share is rounded down to a whole byte. Spare bytes that don't divide evenly go to the team that's first in the config, or the operation that was reported first, up to one for each unit of its weight.
 - An instance changes to its next rates late by as long as the reply took, so its old ones overlap the next plan by that much. For a round's first reply, that includes making the plan.

@@ -88,7 +88,10 @@ A request is one datagram of lines, with single spaces between fields:
 
 A datagram that doesn't begin with `report ID` or `metered ID` gets no reply.
 
-A reply is at most 1,200 bytes. `DEFAULT` is for the operations **of that report** which didn't fit, and is the lowest of their rates. To get their exact rates, send their lines again in a smaller report. An operation that the instance didn't report has rate 0.
+A reply is at most 1,200 bytes. `DEFAULT` is for the operations **of that report** which didn't fit, and is the lowest of their rates. To get their exact rates, send their lines again in a smaller report. An operation that the instance didn't report has rate 0. Among the replies that fit, the server sends:
+1. one that lists every operation, if there is one;
+2. else one that gives every operation its exact rate, listed or by default, if there is one;
+3. else one that cuts as few operations to 0 as any could. Beyond that it favors higher rates, though another reply might lose less in all.
 
 An instance should report at a random point in the first half of each round, list every operation even if its count is 0, and send again until it gets a reply. **Give a realistic `TRACE_BYTES` with a count of 0.** If the server has seen no call in the last six rounds, it sets aside one trace of the largest size that any instance gave. If the reply leaves operations out, it should send those lines again until each is listed, since the default can be far too low. It can split its lines over any number of reports. Once a line is counted, the instance's later ones about that operation are ignored for the round, so repeats are always safe.
 
@@ -169,7 +172,8 @@ Only tested:
 - That a request which gets `clock` or `error` takes nobody's limit.
 - That an instance which reads the replies gets what was meant. Generated fleets, in generated configs, add up what they're told, default rates included, and set it against the budget. They check the shares, minimums and limits too, all from a log of what they sent.
 - That a [deploy](#deploys) by these steps, with steady traffic, overspends no more than the same fleet without one. Under `metered`, the test leaves out the one trace that passes each limit.
-- Reading reports and the config, and the choice of what to leave out of a reply. That includes that `limits` lists as many lines as fit, keeps ties in order, and always lists a line that's sent alone.
+- Reading reports and the config.
+- The choice of what to leave out of a reply. A crowded `rates` reply is compared with every other that would fit, and sending the left-out lines again ends with each listed. `limits` lists as many lines as fit, keeps ties in order, and always lists a line that's sent alone.
 - The weight for errors, and that shares beyond the guaranteed ones follow the weights. The division is compared with dealing out bytes one at a time.
 - That a call which is more than six rounds old changes no rate or limit. The proofs show that for demand, but not for weights.
 - That the log has one line in a round for each team that's over a quota, whatever other teams send.

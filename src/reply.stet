@@ -7,8 +7,6 @@ import ./shares { Bytes }
 // A datagram of this size crosses any ordinary network in one piece.
 pub const max_size = 1200
 
-const max_rate_size = "0.123456789".size
-
 fn time_fields(time: RoundTime) -> Text { "{time.round} {time.left_ms} {time.length_ms}" }
 
 // Tells an instance which round it is.
@@ -53,31 +51,59 @@ fn running_totals(numbers: [Size]) -> List<i128> {
   totals
 }
 
-// Chooses a range of `rising`, which is sorted by rate, to leave out so that the rest fits. All of
-// that range will get its lowest rate, so this picks the one that loses the least. An operation
-// that's cut to 0 loses everything, however low its rate was, so that counts as a full rate.
-fn cheapest_omission(rising: [OperationRate], room: Size) -> (Int, Int) {
+// Chooses a range of `rising`, which is sorted by rate, to leave out so that the rest fits in
+// `room` with the default. All of that range will get its lowest rate, so this picks the one that
+// loses the least. Returns none if every such range would cut an operation to 0.
+fn cheapest_omission(rising: [OperationRate], room: Size) -> (Int, Int)? {
   sizes = running_totals(rising.map(entry => Size(rate_line(entry).size)))
-  sums = running_totals(rising.map(entry => Size(entry.rate)))
-  zeros = rising.count(entry => entry.rate == 0)
-  var best = (0, rising.size), least_loss = i128.max_value(), end = 0
-  for start, lowest in rising {
-    if sizes[start] > room { break }
-    end = max(end, start)
-    while sizes[start] + sizes[rising.size] - sizes[end] > room { end += 1 }
-    loss = if lowest.rate == 0 {
-      i128(max(end - zeros, 0)) * full_rate
-    } else {
-      sums[end] - sums[start] - i128(end - start) * lowest.rate
-    }
+  if sizes[rising.size] + "0".size <= room { return (0, 0) }
 
-    if loss < least_loss {
+  sums = running_totals(rising.map(entry => Size(entry.rate)))
+  var best: (Int, Int)? = none, least_loss = i128.max_value(), end = 0
+  for start, lowest in rising {
+    room_for_lines = room - rate_text(lowest.rate).size
+    if sizes[start] > room_for_lines { break }
+    end = max(end, start)
+    while sizes[start] + sizes[rising.size] - sizes[end] > room_for_lines { end += 1 }
+    loss = sums[end] - sums[start] - i128(end - start) * lowest.rate
+    cuts_to_zero = lowest.rate == 0 and loss > 0
+    if loss < least_loss and not cuts_to_zero {
       best = (start, end)
       least_loss = loss
     }
   }
 
   best
+}
+
+// Says which of `rising` to list when the default has to be 0. As many rates above 0 are listed as
+// there would be with the shortest lines, so each of those has a slot. Going from the highest rate
+// down, a longer line can take a slot if the spare bytes make up the difference.
+fn most_that_fit(rising: [OperationRate], room: Size) -> List<Bool> {
+  claim result.size == rising.size
+
+  zeros = rising.count(entry => entry.rate == 0)
+  sizes = rising[zeros..].map(entry => Size(rate_line(entry).size))
+  var slots = List<Size>(), spare = room - "0".size
+  for size in sizes.sorted() {
+    if size > spare { break }
+    slots.push(size)
+    spare -= size
+  }
+
+  var is_listed = List.filled(rising.size, false)
+  for at, size in reverse sizes {
+    invariant spare + slots.sum() <= room
+
+    if slots.is_empty() { break }
+    slot = min(slots.partition_point(each => each < size), slots.size - 1)
+    if size - slots[slot] <= spare {
+      spare -= size - slots.remove(slot)
+      is_listed[zeros + at] = true
+    }
+  }
+
+  is_listed
 }
 
 // `lines` is the text of `listed`. `default` is for the others, and is none if there aren't any.
@@ -95,8 +121,10 @@ spec fn Listing.covers(self, entries: [OperationRate]) -> Bool {
     }
 }
 
+// `room` is for the lines and the default.
 fn fit(entries: [OperationRate], room: Size) -> Listing {
-  claim result.lines.size <= room
+  proved require room >= "0.123456789".size
+  claim result.lines.size + rate_text(result.default else 0).size <= room
   claim result.covers(entries)
 
   // The default is safe: it's no higher than the rate of any operation that it stands for.
@@ -105,19 +133,28 @@ fn fit(entries: [OperationRate], room: Size) -> Listing {
   }
 
   rising = entries.sorted_by(entry => entry.rate)
-  (start, end) = cheapest_omission(rising, room)
+  is_chosen = match cheapest_omission(rising, room) {
+    some((start, end)) => List.filled_by(rising.size, at => not (start <= at < end))
+    none => most_that_fit(rising, room)
+  }
+
   var listing = Listing {}
   for at, entry in rising {
     invariant every done in rising[..at] {
       listing.listed.has(done) or (listing.default is some(rate) and rate <= done.rate)
     }
 
+    invariant listing.lines.size + rate_text(listing.default else rising.get(at)?.rate else 0).size
+      <= room
+
+    // The first operation that's left out gives the default, and until then it could be the next.
     line = rate_line(entry)
-    if not (start <= at < end) and line.size <= room - listing.lines.size {
+    default = listing.default else rising.get(at + 1)?.rate else 0
+    if is_chosen[at] and line.size + rate_text(default).size <= room - listing.lines.size {
       listing.listed.push(entry)
       listing.lines.add(line)
     } else {
-      listing.default = min(entry.rate, listing.default else full_rate)
+      listing.default = listing.default else entry.rate
     }
   }
 
@@ -134,7 +171,7 @@ pub fn rates(id: u64, time: RoundTime, entries: [OperationRate]) -> Text {
   }
 
   header = "rates {id} {time_fields(time)}"
-  listing = fit(entries, max_size - header.size - max_rate_size - 2)
+  listing = fit(entries, max_size - header.size - 2)
   "{header} {rate_text(listing.default else 0)}\n{listing.lines}"
 }
 

@@ -49,6 +49,14 @@ test "one operation with rate 0 doesn't stop the busy ones from recording" {
   expect rate_in(reply, "never called") == 0
 }
 
+test "when some have to be cut to 0, the highest rates that leave room for the rest are kept" {
+  // The seven shortest leave 40 bytes, which is enough for just one of the longer lines.
+  sized = List.filled_by(10, n => (if n < 8 { 149 } else { 179 }, Rate(n + 1)))
+  entries = sized.map(((size, rate)) => entry(rate.zero_pad(size), rate))
+  reply = rates(7, noon, entries + many(100, "unused", 0))
+  expect entries.map(each => rate_in(reply, each.name)) == [0, 0, 3, 4, 5, 6, 7, 8, 0, 10]
+}
+
 test "a reply fits, and gives no operation more than its rate" (id: u64, drawn: List<(u8, Rate)>) {
   var entries = List<OperationRate>()
   for at, (padding, rate) in drawn { entries.push(entry("op{at}{"x".repeat(padding)}", rate)) }
