@@ -60,3 +60,17 @@ test "limits of about one trace stop nothing" {
     expect (instance.recorded, instance.stopped) == (97, 0)
   }
 }
+
+type TraceSize = Int where 1 <= it <= 100_000
+type Traffic = List<(u8, TraceSize)> where it.size <= 8
+
+test "no steady instance is stopped by its limit" (traffic: Traffic, seed: Int) {
+  var fleet = traffic.map(((requests, trace_bytes)) => Instance {
+    requests,
+    trace_bytes,
+    rng: random.new(seed),
+  })
+
+  run(edit fleet, 10)
+  expect fleet.all(instance => instance.stopped == 0)
+}
