@@ -15,7 +15,7 @@
 8. One team's going over a quota never changes what's counted or logged for another.
 9. The limits given for one round, over all instances and operations, never add up to more than the budget, whatever is sent or sent again.
 10. No default is higher than a rate or a limit that it stands for.
-11. An instance's exact limit covers its counted line's bytes at its rate, rounded down, so steady traffic isn't cut short.
+11. An instance's exact limit covers its counted line's bytes at its rate, rounded down. So it stops no sample of an instance that has just that line's requests and trace size, and spaces its samples evenly, carrying the fraction over from round to round. It can stop one that samples at random.
 12. While nobody sends `OLD`, every instance gets just its own rates and limits.
 13. Naming `OLD` never changes the measured demand.
 14. Nothing is taken over from another service.

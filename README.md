@@ -103,7 +103,7 @@ An instance should report at a random point in the first half of each round, lis
     RATE LIMIT OPERATION
     …
 
-`LIMIT` is whole bytes, for this instance and this operation, in the round that the rate is for. Sample at the rate, and start no more traces of the operation once its recorded bytes in that round are **over** the limit. So even a limit of 0 allows one sampled trace. A later reply replaces a limit, and never adds to it.
+`LIMIT` is whole bytes, for this instance and this operation, in the round that the rate is for. Sample at the rate, [evenly](#space-samples-evenly), and start no more traces of the operation once its recorded bytes in that round are **over** the limit. So even a limit of 0 allows one sampled trace. A later reply replaces a limit, and never adds to it.
 
 **If every instance obeys its limits, a round stores at most the budget plus one trace for each counted line.** Running traces count against a limit. A trace's size isn't known until it ends, so count the operation's typical `TRACE_BYTES` as it starts, and correct that when it ends. Running traces that turn out larger add their excess to this promise.
 
@@ -111,14 +111,22 @@ Limits come from the lines that were counted in the round before, under either w
 1. The line's part of the operation's allotted bytes, in proportion to its `REQUESTS` times `TRACE_BYTES`. If none of the operation's lines had requests, their parts are equal.
 2. **Headroom**, so that traffic can grow while there's budget to spare. The unallotted bytes are divided by weight among the teams that had a line counted, and each team's part equally among its lines. It changes no rate.
 
-An exact limit covers its line's bytes at its rate, so steady traffic isn't cut short. **Uneven traffic records somewhat less under limits,** since an instance that gets busier stops at its limit, and can't use what a quieter one leaves.
+An exact limit covers its line's bytes at its rate, rounded down. **Uneven traffic records somewhat less under limits,** since an instance that gets busier stops at its limit, and can't use what a quieter one leaves.
 
 Lines go largest limit first, with ties in the request's order. A reply lists as many as fit in 1,200 bytes, and in three times the request's size. The defaults are the lowest rate and the lowest limit among the operations that it leaves out, and apply to each of them. With none left out, they're `0 0`. One new operation makes a crowded reply's defaults `0 0` too, so send the left-out lines again until each is listed. A line that's sent alone always is.
 
 **To change over:**
 1. Upgrade the server first, since an older one doesn't answer `metered`. As after any restart, recording stops for a round or two.
-2. Change instances at any pace, to send `metered`, read `limits` and count their recorded bytes. One that keeps its name misses no round, and a line that's sent under both words counts once.
+2. Change instances at any pace, to send `metered`, read `limits`, space their samples evenly and count their recorded bytes. One that keeps its name misses no round, and a line that's sent under both words counts once.
 3. Instances that still send `report` get the same replies as before. Nothing stops those in a surge, so the promise holds only once the last has changed over.
+
+### Space samples evenly
+
+Keep a fraction for each operation, and add the rate to it at each request. When it reaches 1, take 1 off and sample that request, if the limit allows. **Carry the fraction over from round to round.** It can start at 0, or anywhere below 1.
+
+An exact limit then stops no sample, so long as the instance has as many requests as its counted line gave, with traces of that line's `TRACE_BYTES`. More requests, traces whose sizes vary, or a default limit can still cut it short.
+
+**Sampling at random stores less, even with steady traffic.** A limit stops an instance's lucky rounds, and nothing makes up for its unlucky ones. With the budget used up, a fleet stores about 64% of it if its limits are just under one trace, 90% if they're about ten, and 96% if they're a hundred.
 
 ## Deploys
 
@@ -163,7 +171,7 @@ These rules are proved for every config, and for any series of requests and roun
   - If a minimum is cut, its team got at least that share and part, and spent it all on minimums. No team then gets more than its minimums plus its guaranteed share. The operation still gets its part of its team's bytes by weight.
 - **Replies.** A known service's report about the last round is always answered with rates, and with limits too if it's `metered`. A listed rate is the plan's if the sender or its `OLD` was counted for that service's operation in the round before, and otherwise 0. Under `metered`, it's also 0 if another instance holds the limit. Limits are listed largest first.
 - **Defaults.** A default is no higher than any rate or limit that it stands for. Under `metered`, it's exactly the lowest of them. So an operation that's left out of a reply can record less than its minimum, unless its line is sent again.
-- **Limits.** A counted line's limit is exactly [its part of its operation's bytes, plus headroom](#byte-limits), and doesn't change during a round. It covers that line's bytes at its rate, rounded down. The limits that instances are told for a round add up to no more than the budget, whichever reply each goes by for each operation.
+- **Limits.** A counted line's limit is exactly [its part of its operation's bytes, plus headroom](#byte-limits), and doesn't change during a round. It covers that line's bytes at its rate, rounded down. So it stops no [evenly spaced](#space-samples-evenly) sample of an instance that has just that line's requests and trace size. The limits that instances are told for a round add up to no more than the budget, whichever reply each goes by for each operation.
 - **Taking over.** The limit listed for a sender is that of its own line of the round before, or else that of its `OLD`'s in the same service, or else 0. The first instance to ask for a limit by `metered` holds it for the round. Any other is told 0, even the one that sent the line. While nobody names `OLD`, every instance gets just its own rates and limits.
 - **Bad input.** No datagram makes the code that answers it panic, and no reply is over 1,200 bytes.
 

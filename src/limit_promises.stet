@@ -1,4 +1,5 @@
-// What limits promise: together they fit in the budget, and none cuts steady traffic short.
+// What limits promise: together they fit in the budget, and none stops steady traffic that's
+// sampled evenly.
 part of sampler
 
 // The limits of all counted lines add up to no more than the budget. Any other limit is 0.
@@ -111,8 +112,8 @@ proof fn parts_fit_whole(bytes: Int, weights: [Int]) {
   prove weights.sum(weight => bytes * weight) == bytes * total
 }
 
-// An instance that carries on as it reported isn't stopped by its exact limit.
-pub proof fn limit_covers_steady_traffic(
+// An exact limit covers its line's bytes at its rate, rounded down.
+pub proof fn limit_covers_its_line(
   sampler: Sampler,
   at: Size,
   operation: Operation,
@@ -137,6 +138,26 @@ pub proof fn limit_covers_steady_traffic(
       total,
     )
   }
+}
+
+// An instance that carries on as it reported, and spaces its samples evenly, isn't over its exact
+// limit as it starts the round's last trace, whatever `fraction` it carried into the round.
+pub proof fn even_sampling_is_never_stopped(
+  sampler: Sampler,
+  at: Size,
+  operation: Operation,
+  instance: Str,
+  count: Count,
+  fraction: Int,
+) {
+  require at < sampler.teams.size and 0 <= fraction < full_rate
+  require sampler.teams[at].closed.line_bytes(operation, instance) is some(bytes)
+    and bytes == count.requests * count.trace_bytes
+
+  spec traces = (fraction + count.requests * sampler.grants.rate(operation)) / full_rate
+  claim (traces - 1) * count.trace_bytes <= sampler.limit_due(operation, instance)
+
+  limit_covers_its_line(sampler, at, operation, instance, count.requests * count.trace_bytes)
 }
 
 proof fn part_covers_rate(allotted: Int, rate: Rate, line_bytes: Total, total: Total) {

@@ -11,7 +11,7 @@ import ./grants { Grants, Rate, full_rate }
 import ./history { MinimumTraces, Sample }
 import ./holders { Holders }
 import ./limits { Headroom, headroom_weight, limit_for, part_of }
-import ./report { Name, Report }
+import ./report { Count, Name, Report }
 import ./rounds { Round }
 import ./shares { Bytes, part_by_weight }
 import ./team { Team, has_every_line, is_counted }

@@ -8,18 +8,30 @@ import ./server { Server }
 
 const billion = 1_000_000_000
 
+// Rates and fractions are in billionths.
+type Fraction = Int where 0 <= it < billion
+type Spacing = even(Fraction) | at_random(random.Rng)
+
 // `stopped` counts the sampled traces that a limit kept it from recording.
 data Instance {
   requests: u8,
   trace_bytes: TraceBytes,
-  rng: random.Rng,
+  spacing: Spacing,
   told: Text = "",
   recorded: Int = 0,
   stopped: Int = 0,
 }
 
-// README.md says only to sample at the rate, which is in billionths here.
-fn Instance.samples(edit self, rate: Int) -> Bool { @rng.below(billion) < rate }
+fn Instance.samples(edit self, rate: Int) -> Bool {
+  match edit @spacing {
+    :even(fraction) => {
+      total = fraction + rate
+      fraction = total % billion
+      total >= billion
+    }
+    :at_random(rng) => rng.below(billion) < rate
+  }
+}
 
 // Serves one round's requests, by the line that it was told.
 fn Instance.serve(edit self) {
@@ -51,9 +63,12 @@ fn run(edit fleet: List<Instance>, rounds: Int) {
   }
 }
 
+fn small_instance(take spacing: Spacing) -> Instance {
+  Instance { requests: 200, trace_bytes: 10_240, spacing }
+}
+
 test "limits of about one trace stop nothing" {
-  var fleet =
-    List.filled_by(100, n => Instance { requests: 200, trace_bytes: 10_240, rng: random.new(n) })
+  var fleet = List.filled(100, small_instance(:even(0)))
   run(edit fleet, 100)
   for instance in fleet {
     expect instance.told == "0.004882812 10000 POST /orders"
@@ -61,14 +76,21 @@ test "limits of about one trace stop nothing" {
   }
 }
 
-type TraceSize = Int where 1 <= it <= 100_000
-type Traffic = List<(u8, TraceSize)> where it.size <= 8
+test "sampling at random under those limits stores about 64% of the budget" {
+  var fleet = List.filled_by(100, n => small_instance(:at_random(random.new(n))))
+  run(edit fleet, 100)
+  stored = fleet.sum(instance => instance.recorded * instance.trace_bytes)
+  expect 63_000_000 <= stored <= 65_000_000
+}
 
-test "no steady instance is stopped by its limit" (traffic: Traffic, seed: Int) {
-  var fleet = traffic.map(((requests, trace_bytes)) => Instance {
+type TraceSize = Int where 1 <= it <= 100_000
+type Traffic = List<(u8, TraceSize, Fraction)> where it.size <= 8
+
+test "no steady instance is stopped by its limit" (traffic: Traffic) {
+  var fleet = traffic.map(((requests, trace_bytes, fraction)) => Instance {
     requests,
     trace_bytes,
-    rng: random.new(seed),
+    spacing: :even(fraction),
   })
 
   run(edit fleet, 10)
