@@ -5,7 +5,7 @@ import ./metered { answer, first }
 import ./server { Server }
 
 // Sends each sender's lines in one round, and returns the log.
-fn log_of(reports: [(Str, Str)], lines_per_team: Int = 250_000) -> List<Text> {
+fn log_of(reports: [(Text, Text)], lines_per_team: Int = 250_000) -> List<Text> {
   var server = Server(Config { ..example, lines_per_team })
   for (sender, lines) in reports {
     _ = answer(edit server, first, "report 7 {sender} {first - 1}\n{lines}")
@@ -44,4 +44,67 @@ test "nothing is added if an operation has too many bytes" {
     ("checkout web-1", "100000 0 1000000000 POST /orders"),
     ("checkout web-2", orders),
   ]) == ["{warning} checkout"]
+}
+
+type Service = checkout | billing
+type Pick = Int where 0 <= it <= 5
+type SpareLines = Int where 0 <= it <= 9
+
+// Each line is an operation, and whether its bytes alone are over the quota.
+data Request { service: Service, instance: Bool, lines: List<(Pick, Bool)> }
+type Requests = List<Request> where it.size <= 8
+
+// The two services begin level, with room for four more operations between them.
+const head_start = 4998
+
+data Line { service: Service, instance: Bool, operation: Pick }
+
+fn leader(services: [Service]) -> Str {
+  if services.count(each => each is :billing) * 2 > services.size { "billing" } else { "checkout" }
+}
+
+// Takes the lines one at a time, up to the first that's refused.
+fn expected_log(requests: [Request], spare_lines: Int) -> List<Text> {
+  var counted = List<Line>()
+  for request in requests {
+    for operation, is_huge in Map.of_pairs(request.lines) {
+      line = Line { service: request.service, instance: request.instance, operation }
+      if counted.has(line) { continue }
+      operations = Set.of(counted.map(each => (each.service, each.operation))).keys()
+      start = "{warning} {line.service.name}"
+      if counted.size == spare_lines {
+        return ["{start}; {leader(counted.map(each => each.service))} has the most lines"]
+      }
+
+      if operations.size == 4 and not operations.has((line.service, operation)) {
+        return ["{start}; {leader(operations.map(each => each.0))} has the most operations"]
+      }
+
+      if is_huge { return [start] }
+      counted.push(line)
+    }
+  }
+
+  []
+}
+
+fn Request.text(self) -> Text {
+  Map.of_pairs(@lines)
+    .map((name, is_huge) => "{if is_huge { "1000000000 0 1000000000" } else { "1 0 9" }} {name}\n")
+    .join("")
+}
+
+test "the ending goes by what was counted at the first refusal, even within a request" (
+  requests: Requests,
+  spare_lines: SpareLines,
+) {
+  var reports: List<(Text, Text)> = [
+    ("billing b", names(head_start)),
+    ("checkout c", names(head_start)),
+  ]
+  for request in requests {
+    reports.push(("{request.service.name} {request.instance}", request.text()))
+  }
+
+  expect log_of(reports, 2 * head_start + spare_lines) == expected_log(requests, spare_lines)
 }

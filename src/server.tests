@@ -69,6 +69,12 @@ const too_large: List<Text> = ["1000000000 0 1000000000 upload"]
 // `lines` has that many operations, and `too_large` one that's over the quota of bytes.
 type QuotaStep = lines(Service, Instance, Few) | too_large(Service) | next_round
 
+// Each of `counted` begins with its service's name.
+fn most_lines(services: [Text], counted: Set<Text>) -> Text {
+  lines = services.map(service => counted.count(key => key.starts_with(service)))
+  "; {services[lines.find(lines.max() else never) else never]} has the most lines"
+}
+
 test "the log has each team's first refusal in a round, whatever other teams send" (
   quota: Few,
   steps: List<QuotaStep>,
@@ -95,7 +101,15 @@ test "the log has each team's first refusal in a round, whatever other teams sen
       if step is :lines(..) and (counted[team].has(key) or counted[team].size < quota) {
         counted[team].add(key)
       } else if not replace(edit was_logged[team], true) {
-        expected.push("team team-{team} is over a quota, starting with a line from {service.name}")
+        ending = if counted[team].size == quota {
+          most_lines(team_services[team], counted[team])
+        } else {
+          ""
+        }
+
+        expected.push(
+          "team team-{team} is over a quota, starting with a line from {service.name}{ending}"
+        )
       }
     }
 
