@@ -47,9 +47,17 @@ With `metered` in place of `report`, the reply also says at how many bytes to st
 
 The file is read once. The exit code is 2 for a bad option or config, and 0 after SIGTERM.
 
-A line that's over a quota (NOTES.md) isn't counted, and earns no rate or limit. In each round, the log has one line for each team that this happens to. If the team's instances times their operations come to more than `lines_per_team`, raise it.
+A line that's over a quota (NOTES.md) isn't counted, and earns no rate or limit. In each round, the log has one line for each team that this happens to. It names the service of the first refused line, which may be only a victim, and then the one that had most of the quota at that moment:
 
-    team payments is over a quota, starting with a line from checkout
+    team payments is over a quota, starting with a line from checkout; billing has the most operations
+
+| Ending | Means |
+|-|-|
+| `; SERVICE has the most lines` | The team's quota of lines was full. If its instances times their operations come to more than `lines_per_team`, raise that. |
+| `; SERVICE has the most operations` | Otherwise, the line would have been the team's 10,001st operation. Look for names with IDs in them. |
+| none | Otherwise, the line's operation would have had more than 10^14 bytes. |
+
+A tie goes to the service that's first in the config.
 
 ## How the budget is divided
 
@@ -184,7 +192,7 @@ Only tested:
 - The choice of what to leave out of a reply. A crowded `rates` reply is compared with every other that would fit, and sending the left-out lines again ends with each listed. `limits` lists as many lines as fit, keeps ties in order, and always lists a line that's sent alone.
 - The weight for errors, and that shares beyond the guaranteed ones follow the weights. The division is compared with dealing out bytes one at a time.
 - That a call which is more than six rounds old changes no rate or limit. The proofs show that for demand, but not for weights.
-- That the log has one line in a round for each team that's over a quota, whatever other teams send.
+- That the log has one line in a round for each team that's over a quota, whatever other teams send, and that its ending is for the right quota, as it stood at the first refused line. Picking the service with the most, from given counts, is proved.
 - That a reply is at most three times the size of its request.
 - Keeping time, and that a restart gives out no bytes for a round that was already planned.
 - The largest sizes, in test/fleet.py and test/line_quota.py. Measured by hand, a team that fills the default quotas (NOTES.md) in every round takes 90 to 110 MB, 10 ms to plan, and 0.3 s of each round to answer, in full datagrams with the longest names. At 2,000,000 lines, it takes 570 to 650 MB, 55 ms and 3 s. Either word costs about the same, since each line's bytes are kept for both. If every line is taken over under `metered` in one round, the memory rises to 150 MB at the default quota. At 2,000,000 lines, that takes 980 MB, 130 ms and 4 s.
@@ -199,6 +207,7 @@ The server can't see what instances record. So the promise that a round stores a
 | server, report, reply | the protocol |
 | sampler, team | the state, and the turn from one round to the next |
 | census, history | one round's counts, and the estimate from several |
+| overflow | which quota refused a line, and who filled it |
 | shares, plan, grants | division by weight, the plan in bytes, and its rates |
 | limits, limit_promises | each counted line's byte limit, and the proofs of what limits promise |
 | holders, takeover_promises | who has each limit in a round, and the proofs that limits still fit in the budget when they're taken over |

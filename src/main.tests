@@ -182,8 +182,8 @@ test "a count that's over a quota gets no rate, and is logged once a round" {
 }
 
 const both_warnings: List<Text> = [
-  "team payments is over a quota, starting with a line from shop",
-  "team discovery is over a quota, starting with a line from search",
+  "team payments is over a quota, starting with a line from shop; shop has the most lines",
+  "team discovery is over a quota, starting with a line from search; search has the most lines",
 ]
 
 test "teams that go over a quota at once are each logged once" {

@@ -11,6 +11,7 @@ import ./grants { Grants, Rate, full_rate }
 import ./history { MinimumTraces, Sample }
 import ./holders { Holders }
 import ./limits { Headroom, headroom_weight, limit_for, part_of }
+import ./overflow { Overflow }
 import ./report { Count, Name, Report }
 import ./rounds { Round }
 import ./shares { Bytes, part_by_weight }
@@ -32,7 +33,9 @@ pub type Sampler {
   claim @grants.budget == @config.budget() and @minimum_traces == @config.minimum_traces
   claim @config.has_positions(@team_positions)
   claim @teams.size == @config.teams.size and every at, team in @teams {
-    team.name == @config.teams[at].name and team.weight == @config.teams[at].weight
+    team.name == @config.teams[at].name
+      and team.weight == @config.teams[at].weight
+      and team.services == @config.teams[at].services
   }
   claim every team in @teams { team.open.max_lines == @config.lines_per_team }
   claim every method { identical(@config, old @config) }
@@ -59,8 +62,8 @@ pub data OperationRate { name: Text, rate: Rate }
 pub data OperationLimit { name: Text, rate: Rate, limit: Bytes }
 
 // `rates` has one for each of the report's operations, and `team` is the one that lists its
-// service.
-pub data Answer { rates: List<OperationRate>, team: Name, lines_over_quota: Size }
+// service. `first_overflow` is there if the report has the team's first refused line of the round.
+pub data Answer { rates: List<OperationRate>, team: Name, first_overflow: Overflow? }
 
 pub fn Sampler.new(config: Config) -> Sampler {
   claim result.grants.budget == config.budget()
@@ -72,7 +75,8 @@ pub fn Sampler.new(config: Config) -> Sampler {
     team.open.tallies.is_empty() and every round: Round { not team.past.has(round) }
   }
 
-  teams = config.teams.map(team => Team(team.name, team.weight, config.lines_per_team))
+  teams =
+    config.teams.map(team => Team(team.name, team.weight, team.services, config.lines_per_team))
   budget = config.budget()
   applications = teams.map(team => team.application(config.minimum_traces, budget.max_minimum()))
   first_plan = Grants(budget, applications)
@@ -204,24 +208,28 @@ pub fn Sampler.submit(edit self, report: Report) -> Answer fails Refusal {
   // Each of its operations is answered, with exactly the rate that this instance is due.
   claim if succeeds { @answers(report, result.rates) }
 
-  // The answer names the service's own team, and says whether any line was refused.
+  // The answer names the service's own team, and says whether this is the first time in the
+  // round that it had a line refused.
   claim if succeeds {
     @team_positions.get(report.service) is some(at)
       and result.team == @config.teams[at].name
-      and (result.lines_over_quota == 0) == has_every_line(@teams[at].open, report)
+      and @teams[at].is_over_quota
+        == ((old @teams)[at].is_over_quota or not has_every_line(@teams[at].open, report))
+      and (result.first_overflow is not none)
+        == (@teams[at].is_over_quota and not (old @teams)[at].is_over_quota)
   }
 
   position = @team_positions.get(report.service) else fail :unknown_service
   if report.round != @round - 1 { fail :wrong_round }
 
   edit team = @teams[position]
-  lines_over_quota = team.count(report)
+  first_overflow = team.count(report)
   rates = report.counts.map((name, _) => {
     operation = Operation { service: report.service, name }
     OperationRate { name, rate: rate_for(@grants, team, operation, report) }
   })
 
-  Answer { rates, team: team.name, lines_over_quota }
+  Answer { rates, team: team.name, first_overflow }
 }
 
 // The counted line's part of the operation's bytes, plus headroom, or 0 if there's no such line.

@@ -90,7 +90,9 @@ test "a team that's over its quota doesn't affect another" {
   var sampler = Sampler(two_teams)
   sampler.advance(1)
   lines = List.filled_by(census.max_operations + 3, n => "1000 0 100 item {n}").join("\n")
-  expect sampler.submit(report.parse("report 1 shop a 0\n{lines}")).lines_over_quota == 3
+  answer = sampler.submit(report.parse("report 1 shop a 0\n{lines}"))
+  expect answer.first_overflow == :operations("shop")
+  expect sampler.teams[0].open.lines == census.max_operations
   _ = sampler.send(1, "search a", "20 0 100 find")
   expect sampler.send(2, "search a", "20 0 100 find") == [full_rate]
 }

@@ -1,14 +1,25 @@
 // Takes a datagram and the time, and gives the reply.
 import ./config { Config }
+import ./overflow { Overflow }
 import ./reply
 import ./report
-import ./rounds { Round, RoundTime }
+import ./rounds { RoundTime }
 import ./sampler { OperationLimit, OperationRate, Sampler }
 
-// `last_warned` has the last round in which each team was logged as over a quota.
-pub type Server { sampler: Sampler, last_warned: Map<Text, Round> = Map() }
+pub type Server { sampler: Sampler }
 
 pub fn Server.new(config: Config) -> Server { Server { sampler: Sampler(config) } }
+
+fn quota_warning(team: Str, refused: Str, overflow: Overflow) -> LogLine {
+  var line: LogLine = "team {team} is over a quota, starting with a line from {refused}"
+  match overflow {
+    :lines(service) => line.add("; {service} has the most lines")
+    :operations(service) => line.add("; {service} has the most operations")
+    :bytes => {}
+  }
+
+  line
+}
 
 // Returns none for a datagram that deserves no reply.
 pub fn Server.answer(edit self, datagram: [u8], time: RoundTime) -> Text? {
@@ -64,9 +75,8 @@ pub fn Server.answer(edit self, datagram: [u8], time: RoundTime) -> Text? {
   }
 
   // Each team is logged once a round, since a flood of reports mustn't become a flood of log lines.
-  if answer.lines_over_quota > 0 and @last_warned.get(answer.team) != time.round {
-    @last_warned[answer.team] = time.round
-    Log.line("team {answer.team} is over a quota, starting with a line from {request.service}")
+  if answer.first_overflow is some(overflow) {
+    Log.line(quota_warning(answer.team, request.service, overflow))
   }
 
   match request.verb {

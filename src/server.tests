@@ -1,6 +1,7 @@
 import ./config { Percent, TeamConfig }
 import ./logbook { Entry, Estimate, Key, Logbook, TeamInfo }
 import ./report { Verb }
+import ./rounds { Round }
 import ./shares { Weight }
 
 // The budget is so small that rates have all of their digits.

@@ -2,24 +2,28 @@
 import ./census { Census, LineQuota, Operation, Traffic }
 import ./grants { Application }
 import ./history { History, MinimumTraces, Sample, idle_need }
+import ./overflow { Overflow, overflow_of }
 import ./plan { Need, TeamNeeds }
 import ./report { Name, Report }
 import ./rounds { Round }
 import ./shares { Bytes, Weight }
 
-// `open` has this round's reports so far. `closed` has the last round's, which the plan was made
-// from. Only proofs have `past`, which is every census that has been closed, by its round.
+// `open` has this round's reports so far, and `is_over_quota` says whether it has refused a line.
+// `closed` has the last round's, which the plan was made from. Only proofs have `past`, which is
+// every census that has been closed, by its round.
 pub type Team {
   pub readonly name: Name,
   pub readonly weight: Weight,
+  pub readonly services: List<Name>,
   pub readonly open: Census,
+  pub readonly is_over_quota: Bool = false,
   pub readonly closed: Census,
   pub readonly histories: Map<Operation, History> = Map(),
   pub readonly past: ProofOnly<SpecMap<Round, Census>> = proof_only(SpecMap<Round, Census>()),
   pub readonly last_closed: ProofOnly<Int> = proof_only(-1),
 }
   claim every method {
-    @name == old @name and @open.max_lines == old @open.max_lines
+    @name == old @name and @services == old @services and @open.max_lines == old @open.max_lines
   }
   // `closed` is the latest census in the past.
   claim if Round.of(@last_closed) is some(round) {
@@ -58,12 +62,18 @@ spec fn Team.saw_recently(self, operation: Operation, sample: Sample) -> Bool {
   @saw(operation, sample) and @is_recent(sample)
 }
 
-pub fn Team.new(take name: Name, weight: Weight, max_lines: LineQuota) -> Team {
+pub fn Team.new(
+  take name: Name,
+  weight: Weight,
+  take services: List<Name>,
+  max_lines: LineQuota,
+) -> Team {
   claim result.weight == weight and result.open.tallies.is_empty()
   claim result.name == name and result.open.max_lines == max_lines
+  claim result.services == services and not result.is_over_quota
   claim every round: Round { not result.past.has(round) }
 
-  Team { name, weight, open: Census(max_lines), closed: Census(max_lines) }
+  Team { name, weight, services, open: Census(max_lines), closed: Census(max_lines) }
 }
 
 // True if `after` is `before` with the report counted, and nothing else.
@@ -96,11 +106,14 @@ pub spec fn has_every_line(census: Census, report: Report) -> Bool {
 }
 
 pub spec fn Team.differs_only_in_open(self, other: Team) -> Bool {
-  identical(self, Team { ..other, open: @open })
+  identical(self, Team { ..other, open: @open, is_over_quota: @is_over_quota })
 }
 
-// Adds a report to the open census, and returns how many of its lines were over a quota.
-pub fn Team.count(edit self, report: Report) -> Size {
+// Adds a report to the open census. If it has the round's first refused line, returns the reason as
+// it stood at that line, since later ones may still be counted.
+pub fn Team.count(edit self, report: Report) -> Overflow? {
+  proved require not @services.is_empty()
+
   // An instance adds to an operation's traffic only if it hadn't been counted, and then it has
   // been.
   claim every operation: Operation {
@@ -117,9 +130,10 @@ pub fn Team.count(edit self, report: Report) -> Size {
 
   claim is_counted(report, old @open, @open)
   claim @differs_only_in_open(old self)
-  claim (result == 0) == has_every_line(@open, report)
+  claim @is_over_quota == (old @is_over_quota or not has_every_line(@open, report))
+  claim (result is not none) == (@is_over_quota and not old @is_over_quota)
 
-  var over_quota: Size = 0
+  var first_overflow: Overflow? = none
   for name, count in report.counts {
     invariant every operation: Operation {
       if _rest.has(operation.name) {
@@ -129,16 +143,21 @@ pub fn Team.count(edit self, report: Report) -> Size {
       }
     }
 
-    invariant (over_quota == 0) == every done, _ in report.counts {
-      _rest.has(done)
-        or @open.has(Operation { service: report.service, name: done }, report.instance)
-    }
+    invariant (first_overflow is not none) == (@is_over_quota and not old @is_over_quota)
+    invariant (not @is_over_quota)
+      == (not old @is_over_quota and every done, _ in report.counts {
+        _rest.has(done)
+          or @open.has(Operation { service: report.service, name: done }, report.instance)
+      })
 
     operation = Operation { service: report.service, name }
-    if @open.add(operation, report.instance, count) is :over_quota { over_quota += 1 }
+    if @open.add(operation, report.instance, count) is :over_quota and not @is_over_quota {
+      @is_over_quota = true
+      first_overflow = overflow_of(@open, operation, @services)
+    }
   }
 
-  over_quota
+  first_overflow
 }
 
 // Ends the round in which the open census was taken.
@@ -146,8 +165,10 @@ pub fn Team.close(edit self, round: Round) {
   proved require round > @last_closed
   claim identical(@closed, old @open) and @open.tallies.is_empty() and @weight == old @weight
   claim identical(@past, (old @past).with_entry(round, old @open)) and @last_closed == round
+  claim not @is_over_quota
 
   @closed = replace(edit @open, Census(@open.max_lines))
+  @is_over_quota = false
   @past = proof_only(@past.with_entry(round, @closed))
   @last_closed = proof_only(round)
   for operation, tally in @closed.tallies {
@@ -188,7 +209,9 @@ spec fn is_updated(after: History?, before: History?, round: Round, traffic: Tra
 pub spec fn Team.has_moved_on(self, before: Team, from: Round, to: Round) -> Bool {
   @open.tallies.is_empty()
     and @open.max_lines == before.open.max_lines
+    and not @is_over_quota
     and @name == before.name
+    and @services == before.services
     and @weight == before.weight
     and @last_closed == to - 1
     and (if to == from + 1 { identical(@closed, before.open) } else { @closed.tallies.is_empty() })

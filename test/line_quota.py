@@ -46,4 +46,5 @@ def check_quota(connection):
 
 
 log = with_server(check_quota, lines_per_team=LINES)
-assert log == ["team flood is over a quota, starting with a line from flood"], log
+warning = "team flood is over a quota, starting with a line from flood; flood has the most lines"
+assert log == [warning], log
