@@ -144,6 +144,7 @@ fn fit(entries: [OperationRate], room: Size) -> Listing {
       listing.listed.has(done) or (listing.default is some(rate) and rate <= done.rate)
     }
 
+    invariant if listing.default is some(rate) and at < rising.size { rate <= rising[at].rate }
     invariant listing.lines.size + rate_text(listing.default else rising.get(at)?.rate else 0).size
       <= room
 
