@@ -109,7 +109,6 @@ proof fn parts_fit_whole(bytes: Int, weights: [Int]) {
 
   total = weights.sum()
   sum_le(weights, weight => total * part_by_weight(bytes, weight, total), weight => bytes * weight)
-  prove weights.sum(weight => bytes * weight) == bytes * total
 }
 
 // An exact limit covers its line's bytes at its rate, rounded down.
