@@ -46,7 +46,7 @@
 - Headroom is the unallotted bytes, divided by weight among the teams that had a line counted, and then equally among each team's lines. It isn't an allotment and changes no rate. A limit only stops what a rate would have recorded, so rule 6, which is about rates at the estimated demand, holds as before.
 - Each division behind a limit rounds down, and the odd bytes go to nobody.
 - The log has exactly one line in a round for each team that had a line refused, for any quota. Its ending is judged at the first refused line, so it goes by that request's earlier lines and not its later ones.
-- A crowded `rates` reply always lists a line. If it needn't cut anything to 0, it leaves out operations whose rates are next to each other in order, choosing the run that loses the least rate. If it has to, it lists no rate of 0, and takes each of the others from the highest down, so long as the most that can be listed still fit. Neither is sure to lose the least rate in all.
+- A crowded `rates` reply lists at least one line. If it needn't cut anything to 0, it leaves out operations whose rates are next to each other in order, choosing the run that loses the least rate. If it has to, it lists no rate of 0, and takes each of the others from the highest down, so long as the most that can be listed still fit. Neither is sure to lose the least rate in all.
 - A `limits` reply goes largest limit first, with ties in the request's order, and lists as many as fit in 1,200 bytes and three times the request's size. A line that's sent alone is always listed. The defaults are the lowest rate and the lowest limit that were left out, or `0 0` if none was.
 - A share is rounded down to a whole byte. Spare bytes that don't divide evenly go to the team that's first in the config, or the operation that was reported first, up to one for each unit of its weight.
 - An instance changes to its next rates late by as long as the reply took, so its old ones overlap the next plan by that much. For a round's first reply, that includes making the plan.

@@ -101,7 +101,7 @@ A reply is at most 1,200 bytes. `DEFAULT` is for the operations **of that report
 2. else one that gives every operation its exact rate, listed or by default, if there is one;
 3. else one that cuts as few operations to 0 as any could. Beyond that it favors higher rates, though another reply might lose less in all.
 
-An instance should report at a random point in the first half of each round, list every operation even if its count is 0, and send again until it gets a reply. **Give a realistic `TRACE_BYTES` with a count of 0.** If the server has seen no call in the last six rounds, it sets aside one trace of the largest size that any instance gave. If the reply leaves operations out, it should send those lines again until each is listed, since the default can be far too low. It can split its lines over any number of reports. Once a line is counted, the instance's later ones about that operation are ignored for the round, so repeats are always safe.
+An instance should report at a random point in the first half of each round, list every operation even if its count is 0, and send again until it gets a reply. **Give a realistic `TRACE_BYTES` with a count of 0.** If the server has seen no call in the last six rounds, it sets aside one trace of the largest size that any instance gave in the last. If the reply leaves operations out, the instance should send those lines again until each is listed, since the default can be far too low. It can split its lines over any number of reports. Once a line is counted, the instance's later ones about that operation are ignored for the round, so repeats are always safe.
 
 ## Byte limits
 
@@ -149,8 +149,8 @@ Each operation is taken by itself. If the sender was counted for it in the round
 **In a deploy:**
 1. Upgrade the server first, since an older one answers `OLD` with `bad-line 1`.
 2. Give each new instance the name of a different old one.
-3. Have the new one send its first request in some round N, and the old one go on at least through N − 1. Any later, and there's nothing left to take over.
-4. In that request, list every operation, with a count of 0 if there's nothing to count yet. The reply is for round N + 1, so leave the traffic with the old one until round N ends if you can.
+3. Have the new one send its first request in some round N. The old one must have sent one in N − 1, or there's nothing left to take over.
+4. In that first request, list every operation, with a count of 0 if there's nothing to count yet. The reply is for round N + 1, so leave the traffic with the old one until round N ends if you can.
 5. Stop the old one:
    - **Under `report`, it goes on reporting until it has reported its last round of traffic.** If it serves until round N ends, its last request is in N + 1. The server can't know traffic that nobody reports, and would raise the rates.
    - **Under `metered`, its last request is in round N − 1,** which leaves its limits to the new one. Its last two rounds go unreported, so rates can rise, but the limits still hold the budget, to within one trace for each counted line.
@@ -159,7 +159,7 @@ Each operation is taken by itself. If the sender was counted for it in the round
 While both instances report, each has its own lines, so **the overlap needs room in `lines_per_team`.** Replacing a whole team at once doubles its lines.
 
 **The gaps that remain:**
-- **Counts that are lost in a crash or a restart still make rates too high,** whether it's an instance's or the server's. Under `report`, that can store many times the budget.
+- **Counts lost in a crash or restart still make rates too high,** whether it's an instance that stopped or the server. Under `report`, that can store many times the budget.
 - A new instance records nothing in round N, though the old one has rates until that round ends.
 - If the old one has already sent `metered` in round N, it keeps those limits, even if it then stops. The new one waits a round, as it would without `OLD`.
 - A limit is taken over for only one round. After that, the new instance's limits come from its own lines, and a line with no requests beside busy ones earns only headroom, which is 0 when the budget is used up. So its limits are low in round N + 2, and until it has reported a whole round of traffic. Its rates don't dip.
@@ -189,7 +189,7 @@ Only tested:
 - That an instance which reads the replies gets what was meant. Generated fleets, in generated configs, add up what they're told, default rates included, and set it against the budget. They check the shares, minimums and limits too, all from a log of what they sent.
 - That a [deploy](#deploys) by these steps, with steady traffic, overspends no more than the same fleet without one. Under `metered`, the test leaves out the one trace that passes each limit.
 - Reading reports and the config.
-- The choice of what to leave out of a reply. A crowded `rates` reply is compared with every other that would fit, and sending the left-out lines again ends with each listed. `limits` lists as many lines as fit, keeps ties in order, and always lists a line that's sent alone.
+- The choice of what to leave out of a reply. A `rates` reply to nine drawn lines is compared with every other that would fit, and sending the left-out lines again ends with each listed. `limits` lists as many lines as fit, keeps ties in order, and always lists a line that's sent alone.
 - The weight for errors, and that shares beyond the guaranteed ones follow the weights. The division is compared with dealing out bytes one at a time.
 - That a call which is more than six rounds old changes no rate or limit. The proofs show that for demand, but not for weights.
 - That the log has one line in a round for each team that's over a quota, whatever other teams send, and that its ending is for the right quota, as it stood at the first refused line. Picking the service with the most, from given counts, is proved.
