@@ -1,9 +1,5 @@
 # Notes
 
-## Open questions
-- **How does a service that uses both words deploy?** The ticket gives a step for each word. But an old `metered` instance that just stops raises the rates of its service's `report` instances, which overspend, against rule 15. So README.md has such a service go by the step for `report`, with its old instances sending that word at the end.
-- **May a default be rounded down to make it fit?** It isn't now: it's exactly the lowest rate that's left out, as README.md has always said, and rule 17 is judged among such replies. Fewer digits would save at most 8 bytes, which could now and then avoid a cut to 0.
-
 ## Rules that must always hold
 1. Allotted bytes never add up to more than the budget, whatever sizes are reported, and no round has rates from two plans.
 2. No operation is allotted more than it could use. An idle or never-called one could use one trace.
@@ -21,7 +17,7 @@
 14. Nothing is taken over from another service.
 15. A deploy by README.md's steps, with steady traffic and no counts lost, overspends no more than the same fleet does without a deploy. The step for `metered` loses counts, so there a round can store the budget plus one trace for each counted line.
 16. A call that's more than six rounds old changes no rate or limit.
-17. No `rates` reply cuts more operations to 0 than it has to.
+17. No `rates` reply cuts more operations to 0 than it has to, given that a default is never rounded down to make room.
 
 ## Other rules
 - Nobody signs in. Anyone who can reach the port can report as any service in the config. That can change the rates and limits of the service's team, take over its instances' limits, and use up what other teams would have borrowed or had as headroom, but it can't touch their guaranteed shares.
