@@ -1,6 +1,5 @@
 // Fleets with steady traffic that deploy by README.md's steps, with the settings in example.json.
-import ./examples { example }
-import ./metered { answer, first }
+import ./helpers { answer, example, first, request }
 import ./report { Verb }
 import ./server { Server }
 
@@ -50,11 +49,11 @@ fn run(seats: [Seat], order: [Generation] = [:outgoing, :incoming]) -> List<Told
     for number, seat in seats {
       for generation in order {
         verb = seat.verb(generation, round, seats) else continue
-        sender = "{seat.service.name} {generation.name}-{number}"
-        replaced = if generation is :incoming { " outgoing-{number}" } else { "" }
+        replaced = if generation is :incoming { " for outgoing-{number}" } else { "" }
+        sender = "{seat.service.name} {generation.name}-{number}{replaced}"
         requests = if seat.serving(round - 1) == generation { seat.requests } else { 0 }
-        header = "{verb.name} 7 {sender} {first + round - 1}{replaced}"
-        datagram = "{header}\n{requests} 0 {seat.trace_bytes} POST /orders"
+        count = "{requests} 0 {seat.trace_bytes} POST /orders"
+        datagram = request(verb, first + round, sender, count)
         line = answer(edit server, first + round, datagram).lines()[1]
         told.push(Told { seat, generation, round, line })
       }

@@ -1,33 +1,8 @@
-// Worked examples with the settings in example.json, which give each round a million bytes.
-import ./config { Config, TeamConfig }
-import ./rounds { Round, RoundTime }
+// Worked examples of `report`, with the settings in example.json unless they say otherwise.
+import ./helpers { example, first, orders, routes, second, second_replies, send, web_1, web_2 }
 import ./server { Server }
 
-pub const example = Config {
-  bytes_per_second: 100_000,
-  teams: [
-    TeamConfig { name: "payments", weight: 3, services: ["checkout", "billing"] },
-    TeamConfig { name: "discovery", weight: 1, services: ["search"] },
-  ],
-}
-
-pub const orders = "20000 0 1000 POST /orders"
-
-// Sends a report during `round`, and returns the reply from its default rate on.
-fn send(edit server: Server, round: Round, lines: Str, sender: Str = "checkout web-1") -> Text {
-  time = RoundTime { round, left_ms: 6400, length_ms: 10_000 }
-  reply = server.answer("report 7 {sender} {round - 1}\n{lines}", time) else panic("no reply")
-  reply.strip_prefix("rates 7 {round} 6400 10000 ") else panic("the reply has no rates")
-}
-
-// Sends each sender's lines in two rounds running, and returns the second round's replies.
-fn second_replies(reports: [(Str, Str)]) -> List<Text> {
-  var server = Server(example)
-  for (sender, lines) in reports { _ = send(edit server, 1, lines, sender) }
-  reports.map(((sender, lines)) => send(edit server, 2, lines, sender))
-}
-
-fn second_reply(lines: Str) -> Text { second_replies([("checkout web-1", lines)])[0] }
+fn second_reply(lines: Str) -> Text { second_replies(:report, [(web_1, lines)])[0] }
 
 test "a never-called operation counts as one trace" {
   expect second_reply("{orders}\n0 0 5000 POST /refunds")
@@ -35,21 +10,18 @@ test "a never-called operation counts as one trace" {
 }
 
 test "that trace has the largest size that was counted, which a repeat can't raise" {
-  replies = second_replies([
-    ("checkout web-1", "{orders}\n0 0 5000 POST /refunds"),
-    ("checkout web-2", "0 0 8000 POST /refunds"),
-    ("checkout web-1", "0 0 90000 POST /refunds"),
+  replies = second_replies(:report, [
+    (web_1, "{orders}\n0 0 5000 POST /refunds"),
+    (web_2, "0 0 8000 POST /refunds"),
+    (web_1, "0 0 90000 POST /refunds"),
   ])
   expect replies[0] == "0\n0.0496 POST /orders\n1 POST /refunds\n"
   expect replies[1..].all(reply => reply == "0\n1 POST /refunds\n")
 }
 
 test "many never-called operations don't pull the default to 0" {
-  routes = List.filled_by(160, n => {
-    "{if n < 100 { 0 } else { 1 }} 0 1000 GET /api/v2/listings/route-{100 + n}"
-  })
-
-  lines = second_reply("{orders}\n{routes.join("\n")}").lines()
+  listed = routes(100, 199, "0 0 1000") + routes(200, 259, "1 0 1000")
+  lines = second_reply("{orders}\n{listed}").lines()
   expect lines[0] == "1" and lines[1] == "0.042 POST /orders"
   expect lines[2..].all(line => line.starts_with("1 GET /api/v2/listings/route-"))
 }
@@ -58,7 +30,7 @@ test "while a call is remembered, its size counts and the listed one doesn't" {
   var server = Server(example)
   for round in 1..=12 {
     refunds = if round == 2 { "1 0 2000" } else { "0 0 5000" }
-    reply = send(edit server, round, "{orders}\n{refunds} POST /refunds")
+    reply = send(edit server, :report, round, web_1, "{orders}\n{refunds} POST /refunds")
     rate = if round <= 8 { "0.0499" } else { "0.04975" }
     if round >= 3 { expect reply == "0\n{rate} POST /orders\n1 POST /refunds\n" }
   }
@@ -66,9 +38,9 @@ test "while a call is remembered, its size counts and the listed one doesn't" {
 
 test "a huge trace counts for six rounds, and then its operation is like a never-called one" {
   var server = Server(example)
-  _ = send(edit server, 1, "{orders}\n1 0 50000000 POST /export")
+  _ = send(edit server, :report, 1, web_1, "{orders}\n1 0 50000000 POST /export")
   for round in 2..=12 {
-    expect send(edit server, round, "{orders}\n0 0 5000 POST /export")
+    expect send(edit server, :report, round, web_1, "{orders}\n0 0 5000 POST /export")
       == if round <= 7 {
         "0\n0.01095 POST /export\n0.022625 POST /orders\n"
       } else {
@@ -80,13 +52,10 @@ test "a huge trace counts for six rounds, and then its operation is like a never
 test "an idle operation's trace has the largest size that was counted, which a repeat can't raise" {
   var server = Server(example)
   for round in 1..=8 {
-    reply = send(
-      edit server,
-      round,
-      "{orders}\n{if round == 1 { "1 0 5000" } else { "0 0 3000" }} POST /export",
-    )
+    export = if round == 1 { "1 0 5000" } else { "0 0 3000" }
+    reply = send(edit server, :report, round, web_1, "{orders}\n{export} POST /export")
     for size in [8000, 90_000] {
-      _ = send(edit server, round, "0 0 {size} POST /export", "checkout web-2")
+      _ = send(edit server, :report, round, web_2, "0 0 {size} POST /export")
     }
 
     if round == 7 { expect reply == "0\n0.04975 POST /orders\n1 POST /export\n" }
@@ -100,18 +69,19 @@ test "an operation with huge traces has a minimum of only a tenth of the budget"
 }
 
 test "so it leaves the unused allowance to be divided by weight" {
-  expect second_replies([("checkout web-1", orders), ("search s-1", "5 0 1000000 GET /dump")])
+  expect second_replies(:report, [(web_1, orders), ("search s-1", "5 0 1000000 GET /dump")])
     == ["0\n0.0338125 POST /orders\n", "0\n0.06475 GET /dump\n"]
 }
 
 test "the cap holds for idle and never-called operations too" {
   var server = Server(example)
-  _ = send(edit server, 1, "{each(0, 1)} 0 1000000 POST /export")
+  _ = send(edit server, :report, 1, web_1, "{each(0, 1)} 0 1000000 POST /export")
   lines = "{orders}\n0 0 1000000 POST /export"
-  for round in 2..9 { _ = send(edit server, round, lines) }
+  for round in 2..9 { _ = send(edit server, :report, round, web_1, lines) }
 
   // The minimums are 5,000 and 100,000 bytes, and each gets half of the other 895,000.
-  expect send(edit server, 9, lines) == "0\n0.022625 POST /orders\n0.5475 POST /export\n"
+  expect send(edit server, :report, 9, web_1, lines)
+    == "0\n0.022625 POST /orders\n0.5475 POST /export\n"
 }
 
 test "when a team can't pay its minimums, large ones don't crowd out a small one" {
@@ -120,16 +90,11 @@ test "when a team can't pay its minimums, large ones don't crowd out a small one
     == "0\n{List.filled_by(10, n => "0.9995 b{n}\n").join("")}1 a\n"
 }
 
-fn routes(from: Int, to: Int, fields: Str) -> Text {
-  List.filled_by(to - from + 1, n => "{fields} GET /api/v2/listings/route-{from + n}\n").join("")
-}
-
-// Sends `known` in two rounds running, with `added` in the second. The rounds have nine digits, as
-// real ones do, since these replies depend on the header's size.
+// Sends `known` in two rounds running, with `added` in the second.
 fn crowded_reply(known: Str, added: Str) -> Text {
   var server = Server(example)
-  _ = send(edit server, 179_935_200, known)
-  send(edit server, 179_935_201, "{known}{added}")
+  _ = send(edit server, :report, first, web_1, known)
+  send(edit server, :report, second, web_1, "{known}{added}")
 }
 
 test "a crowded reply gives every operation its exact rate, even if that only just fits" {

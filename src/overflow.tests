@@ -1,15 +1,12 @@
 // What the log says when a team goes over a quota, with the teams in example.json.
 import ./config { Config }
-import ./examples { example, orders }
-import ./metered { answer, first }
+import ./helpers { example, first, orders, send }
 import ./server { Server }
 
 // Sends each sender's lines in one round, and returns the log.
 fn log_of(reports: [(Text, Text)], lines_per_team: Int = 250_000) -> List<Text> {
   var server = Server(Config { ..example, lines_per_team })
-  for (sender, lines) in reports {
-    _ = answer(edit server, first, "report 7 {sender} {first - 1}\n{lines}")
-  }
+  for (sender, lines) in reports { _ = send(edit server, :report, first, sender, lines) }
 
   Log.line.calls.map(call => call.args.s.unquoted())
 }

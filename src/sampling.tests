@@ -1,8 +1,7 @@
 // Metered instances with steady traffic that sample as README.md says, with the settings in
 // example.json.
 import random
-import ./examples { example }
-import ./metered { answer, first }
+import ./helpers { answer, example, first, request }
 import ./report { TraceBytes }
 import ./server { Server }
 
@@ -56,7 +55,7 @@ fn run(edit fleet: List<Instance>, rounds: Int) {
   for round in first..=first + rounds {
     for number, edit instance in fleet {
       line = "{instance.requests} 0 {instance.trace_bytes} POST /orders"
-      datagram = "metered 7 checkout web-{number} {round - 1}\n{line}"
+      datagram = request(:metered, round, "checkout web-{number}", line)
       instance.told = answer(edit server, round, datagram).lines()[1]
       instance.serve()
     }
