@@ -1,5 +1,5 @@
 // Fleets with steady traffic that deploy by README.md's steps, with the settings in example.json.
-import ./helpers { answer, example, first, request }
+import ./helpers { Told, answer, billion, example, first, read_told, request }
 import ./report { Verb }
 import ./server { Server }
 
@@ -39,12 +39,12 @@ fn Seat.verb(self, generation: Generation, round: Int, fleet: [Seat]) -> Verb? {
   if not is_metered and @serving(round - 1) is :outgoing { :report } else { none }
 }
 
-// The line that an instance was told in `round`.
-data Told { seat: Seat, generation: Generation, round: Int, line: Text }
+// The reply that an instance got in `round`.
+data Reply { seat: Seat, generation: Generation, round: Int, text: Text }
 
 // In each round, every instance that's running sends its true count for the round before.
-fn run(seats: [Seat], order: [Generation] = [:outgoing, :incoming]) -> List<Told> {
-  var server = Server(example), told = List<Told>()
+fn run(seats: [Seat], order: [Generation] = [:outgoing, :incoming]) -> List<Reply> {
+  var server = Server(example), replies = List<Reply>()
   for round in 0..rounds {
     for number, seat in seats {
       for generation in order {
@@ -53,19 +53,18 @@ fn run(seats: [Seat], order: [Generation] = [:outgoing, :incoming]) -> List<Told
         sender = "{seat.service.name} {generation.name}-{number}{replaced}"
         requests = if seat.serving(round - 1) == generation { seat.requests } else { 0 }
         count = "{requests} 0 {seat.trace_bytes} POST /orders"
-        datagram = request(verb, first + round, sender, count)
-        line = answer(edit server, first + round, datagram).lines()[1]
-        told.push(Told { seat, generation, round, line })
+        text = answer(edit server, first + round, request(verb, first + round, sender, count))
+        replies.push(Reply { seat, generation, round, text })
       }
     }
   }
 
-  told
+  replies
 }
 
 fn expect_steady_rate(seats: [Seat]) {
-  for told in run(seats) {
-    expect told.line == "{if told.round == 0 { "0" } else { "0.05" }} POST /orders"
+  for reply in run(seats) {
+    expect reply.text.lines()[1] == "{if reply.round == 0 { "0" } else { "0.05" }} POST /orders"
   }
 }
 
@@ -79,16 +78,15 @@ test "so does one in which the server has just restarted" {
 }
 
 // The bytes that the instance records in the next round, leaving out the trace that passes a limit.
-fn Told.stored(self) -> Int {
+fn Reply.stored(self) -> Int {
   if @seat.serving(@round + 1) != @generation { return 0 }
-  fields = @line.words().list()
-  billionths = ((fields[0].to_float() else panic("not a rate")) * 1e9).round().to_int() else never
-  sampled = billionths * @seat.requests * @seat.trace_bytes / 1_000_000_000
-  if fields[1].to_int() is some(limit) { min(sampled, limit) } else { sampled }
+  Told { rate, limit } = read_told(@text, "POST /orders")
+  sampled = rate * @seat.requests * @seat.trace_bytes / billion
+  if limit is some(bytes) { min(sampled, bytes) } else { sampled }
 }
 
-fn overspending(told: [Told], round: Int) -> Int {
-  max(told.filter(each => each.round == round).sum(each => each.stored()) - budget, 0)
+fn overspending(replies: [Reply], round: Int) -> Int {
+  max(replies.filter(each => each.round == round).sum(each => each.stored()) - budget, 0)
 }
 
 type Seats = List<Seat> where it.size <= 6

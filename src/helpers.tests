@@ -60,3 +60,26 @@ pub fn second_replies(verb: Verb, reports: [(Str, Str)], config: Config = exampl
   for (sender, lines) in reports { _ = send(edit server, verb, first, sender, lines) }
   reports.map(((sender, lines)) => send(edit server, verb, second, sender, lines))
 }
+
+// Rates are read in billionths.
+pub const billion = 1_000_000_000
+
+// What an instance reads about one operation. Only `metered` gets it a limit.
+pub data Told { rate: Int, limit: Int? }
+
+// Reads a whole reply as an instance would: by the operation's own line, or else by the defaults.
+pub fn read_told(reply: Str, operation: Str) -> Told {
+  lines = reply.lines()
+  defaults = lines[0].words().list()[5..]
+  for line in lines[1..] {
+    fields = (line.strip_suffix(" {operation}") else continue).split(' ').list()
+    if fields.size == defaults.size { return read_fields(fields) }
+  }
+
+  read_fields(defaults)
+}
+
+fn read_fields(fields: [Str]) -> Told {
+  rate = ((fields[0].to_float() else panic("not a rate")) * 1e9).round().to_int() else never
+  Told { rate, limit: fields.get(1).map(field => field.to_int() else panic("not a limit")) }
+}

@@ -1,20 +1,11 @@
+import ./helpers { read_told }
+
 const noon = RoundTime { round: 42, left_ms: 6400, length_ms: 10_000 }
 
 fn entry(name: Str, rate: Rate) -> OperationRate { OperationRate { name, rate } }
 
 fn many(count: Size, prefix: Str, rate: Rate) -> List<OperationRate> {
   List.filled_by(count, n => entry("{prefix} operation {n}", rate))
-}
-
-// Reads a reply as an instance would, and returns the rate that it gives an operation.
-fn rate_in(reply: Str, name: Str) -> Int {
-  lines = reply.lines()
-  field = match lines[1..].first_where(line => line.cut(' ').1 == name) {
-    some(line) => line.cut(' ').0
-    none => lines[0].words().last() else never
-  }
-
-  ((field.to_float() else panic("not a rate")) * 1e9).round().to_int() else never
 }
 
 expect rates(7, noon, []) == "rates 7 42 6400 10000 0\n"
@@ -32,21 +23,21 @@ test "many operations with the same rate are covered by the default, at no loss"
     many(5, "rare", full_rate) + many(500, "busy", 1000) + many(5, "unused", 0),
   )
   reply = rates(7, noon, entries)
-  expect entries.all(each => rate_in(reply, each.name) == each.rate)
+  expect entries.all(each => read_told(reply, each.name).rate == each.rate)
 }
 
 test "when something has to be lost, rare operations stay visible" {
   busy = List.filled_by(500, n => entry("busy {n}", 1000 + n))
   reply = rates(7, noon, busy + many(5, "rare", full_rate))
-  expect rate_in(reply, "rare operation 4") == full_rate
-  expect busy.all(each => 1000 <= rate_in(reply, each.name) <= each.rate)
+  expect read_told(reply, "rare operation 4").rate == full_rate
+  expect busy.all(each => 1000 <= read_told(reply, each.name).rate <= each.rate)
 }
 
 test "one operation with rate 0 doesn't stop the busy ones from recording" {
   busy = many(100, "busy", 990_000)
   reply = rates(7, noon, [entry("never called", 0)] + busy + many(100, "rare", full_rate))
-  expect busy.all(each => rate_in(reply, each.name) == each.rate)
-  expect rate_in(reply, "never called") == 0
+  expect busy.all(each => read_told(reply, each.name).rate == each.rate)
+  expect read_told(reply, "never called").rate == 0
 }
 
 test "when some have to be cut to 0, the highest rates that leave room for the rest are kept" {
@@ -54,7 +45,7 @@ test "when some have to be cut to 0, the highest rates that leave room for the r
   sized = List.filled_by(10, n => (if n < 8 { 149 } else { 179 }, Rate(n + 1)))
   entries = sized.map(((size, rate)) => entry(rate.zero_pad(size), rate))
   reply = rates(7, noon, entries + many(100, "unused", 0))
-  expect entries.map(each => rate_in(reply, each.name)) == [0, 0, 3, 4, 5, 6, 7, 8, 0, 10]
+  expect entries.map(each => read_told(reply, each.name).rate) == [0, 0, 3, 4, 5, 6, 7, 8, 0, 10]
 }
 
 test "a reply fits, and gives no operation more than its rate" (id: u64, drawn: List<(u8, Rate)>) {
@@ -65,7 +56,7 @@ test "a reply fits, and gives no operation more than its rate" (id: u64, drawn: 
   expect reply.size <= 1200
   for each in entries {
     is_listed = reply.contains(" {each.name}\n")
-    given = rate_in(reply, each.name)
+    given = read_told(reply, each.name).rate
     expect given <= each.rate and (given == each.rate or not is_listed)
   }
 }
@@ -78,7 +69,7 @@ test "the default is the lowest rate that was left out, and only a crowded reply
 
   reply = rates(7, noon, entries)
   left_out = entries.filter(each => not reply.contains(" {each.name}\n"))
-  expect rate_in(reply, "unlisted") == (left_out.map(each => each.rate).min() else 0)
+  expect read_told(reply, "unlisted").rate == (left_out.map(each => each.rate).min() else 0)
 
   // The header takes at most 34 bytes, and a line 13 more than its name.
   expect left_out.is_empty() or 34 + entries.sum(each => each.name.size + 13) > 1200
@@ -112,7 +103,7 @@ test "a reply silences no more operations than another safe one would shortchang
   for at, (count, rate) in busy { entries.append(many(count % 80, "busy {at}", rate)) }
 
   reply = rates(7, noon, entries)
-  silenced = entries.count(each => each.rate > 0 and rate_in(reply, each.name) == 0)
+  silenced = entries.count(each => each.rate > 0 and read_told(reply, each.name).rate == 0)
   for default in Set.of(entries.map(each => each.rate)) {
     if shortchanged_by(default, entries) is some(count) { expect silenced <= count }
   }
@@ -179,7 +170,7 @@ test "no reply that fits is better than the one that's sent" (crowd: [Drawn; 9])
     reply = rates(id, noon, entries)
     left_out = entries.filter(each => not reply.contains(" {each.name}\n"))
     expect reply.size <= 1200 and shortfall(left_out) == best
-    expect rate_in(reply, "unlisted") == (left_out.map(each => each.rate).min() else 0)
+    expect read_told(reply, "unlisted").rate == (left_out.map(each => each.rate).min() else 0)
   }
 }
 

@@ -1,11 +1,9 @@
 // Metered instances with steady traffic that sample as README.md says, with the settings in
 // example.json.
 import random
-import ./helpers { answer, example, first, request }
+import ./helpers { answer, billion, example, first, read_told, request }
 import ./report { TraceBytes }
 import ./server { Server }
-
-const billion = 1_000_000_000
 
 // Rates and fractions are in billionths.
 type Fraction = Int where 0 <= it < billion
@@ -16,7 +14,7 @@ data Instance {
   requests: u8,
   trace_bytes: TraceBytes,
   spacing: Spacing,
-  told: Text = "",
+  reply: Text = "",
   recorded: Int = 0,
   stopped: Int = 0,
 }
@@ -32,14 +30,13 @@ fn Instance.samples(edit self, rate: Int) -> Bool {
   }
 }
 
-// Serves one round's requests, by the line that it was told.
+// Serves one round's requests, by its last reply.
 fn Instance.serve(edit self) {
-  fields = @told.words().list()
-  rate = ((fields[0].to_float() else panic("not a rate")) * 1e9).round().to_int() else never
-  limit = fields[1].to_int() else panic("not a limit")
+  told = read_told(@reply, "POST /orders")
+  limit = told.limit else panic("no limit")
   var bytes = 0
   for _ in 0..@requests {
-    if not @samples(rate) { continue }
+    if not @samples(told.rate) { continue }
     if bytes > limit {
       @stopped += 1
     } else {
@@ -56,7 +53,7 @@ fn run(edit fleet: List<Instance>, rounds: Int) {
     for number, edit instance in fleet {
       line = "{instance.requests} 0 {instance.trace_bytes} POST /orders"
       datagram = request(:metered, round, "checkout web-{number}", line)
-      instance.told = answer(edit server, round, datagram).lines()[1]
+      instance.reply = answer(edit server, round, datagram)
       instance.serve()
     }
   }
@@ -70,7 +67,7 @@ test "limits of about one trace stop nothing" {
   var fleet = List.filled(100, small_instance(:even(0)))
   run(edit fleet, 100)
   for instance in fleet {
-    expect instance.told == "0.004882812 10000 POST /orders"
+    expect instance.reply.lines()[1] == "0.004882812 10000 POST /orders"
     expect (instance.recorded, instance.stopped) == (97, 0)
   }
 }

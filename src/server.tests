@@ -1,4 +1,5 @@
 import ./config { Percent, TeamConfig }
+import ./helpers { Told, billion, read_told }
 import ./logbook { Entry, Estimate, Key, Logbook, TeamInfo }
 import ./report { Verb }
 import ./rounds { Round }
@@ -122,7 +123,6 @@ test "the log has each team's first refusal in a round, whatever other teams sen
 
 // The rest of these tests run a fleet, which uses both words, takes over from its own instances,
 // and sees only the text of the replies.
-const billion = 1_000_000_000
 
 // The budget is `digit` followed by `zeros`, so it runs from scarce to plentiful.
 data Setup { digit: Few, zeros: Few, weights: [Weight; 3], reserve: Percent, minimum_traces: Few }
@@ -184,14 +184,6 @@ fn Batch.entries(self, round: Round, is_idle: Bool = false) -> List<Entry> {
   })
 }
 
-// What an instance reads about one operation. Only `metered` gets it a limit.
-data Told { rate: Int, limit: Int? }
-
-fn read_told(fields: [Str]) -> Told {
-  rate = ((fields[0].to_float() else panic("not a rate")) * 1e9).round().to_int() else never
-  Told { rate, limit: fields.get(1).map(field => field.to_int() else panic("not a limit")) }
-}
-
 // Sends one instance's entries, and returns what it's told for each, or none if it was only told
 // the time.
 fn ask(edit server: Server, now: Round, verb: Verb, entries: [Entry]) -> List<Told>? {
@@ -202,14 +194,10 @@ fn ask(edit server: Server, now: Round, verb: Verb, entries: [Entry]) -> List<To
     datagram.add("\n{entry.requests} {entry.requests / 30} {entry.trace_bytes} {entry.key.name}")
   }
 
-  lines = (server.answer(datagram, at_round(now)) else panic("no reply")).lines()
-  if lines[0].starts_with("clock 0 {now} ") { return none }
-  expect lines[0].starts_with("{if verb is :metered { "limits" } else { "rates" }} 0 {now} ")
-  rows = lines.map(line => line.words().list())
-  entries.map(entry => match rows[1..].first_where(row => row.last() == entry.key.name) {
-    some(row) => read_told(row[..row.size - 1])
-    none => read_told(rows[0][5..])
-  })
+  reply = server.answer(datagram, at_round(now)) else panic("no reply")
+  if reply.starts_with("clock 0 {now} ") { return none }
+  expect reply.starts_with("{if verb is :metered { "limits" } else { "rates" }} 0 {now} ")
+  entries.map(entry => read_told(reply, entry.key.name))
 }
 
 // Asks a copy of the server about one operation, so that it's listed and nothing is counted.
