@@ -1,9 +1,11 @@
-// What the log says when a team goes over a quota, with the teams in example.json.
+// What the log says when a team goes over a quota.
 import ./config { Config }
+import ./drawn { Few, Instance, Service, team_services, three_teams }
 import ./helpers { example, first, orders, send }
+import ./rounds { Round }
 import ./server { Server }
 
-// Sends each sender's lines in one round, and returns the log.
+// Sends each sender's lines in one round, with the teams in example.json, and returns the log.
 fn log_of(reports: [(Text, Text)], lines_per_team: Int = 250_000) -> List<Text> {
   var server = Server(Config { ..example, lines_per_team })
   for (sender, lines) in reports { _ = send(edit server, :report, first, sender, lines) }
@@ -43,20 +45,20 @@ test "nothing is added if an operation has too many bytes" {
   ]) == ["{warning} checkout"]
 }
 
-type Service = checkout | billing
+type Teammate = checkout | billing
 type Pick = Int where 0 <= it <= 5
 type SpareLines = Int where 0 <= it <= 9
 
 // Each line is an operation, and whether its bytes alone are over the quota.
-data Request { service: Service, instance: Bool, lines: List<(Pick, Bool)> }
+data Request { service: Teammate, instance: Bool, lines: List<(Pick, Bool)> }
 type Requests = List<Request> where it.size <= 8
 
 // The two services begin level, with room for four more operations between them.
 const head_start = 4998
 
-data Line { service: Service, instance: Bool, operation: Pick }
+data Line { service: Teammate, instance: Bool, operation: Pick }
 
-fn leader(services: [Service]) -> Str {
+fn leader(services: [Teammate]) -> Str {
   if services.count(each => each is :billing) * 2 > services.size { "billing" } else { "checkout" }
 }
 
@@ -104,4 +106,58 @@ test "the ending goes by what was counted at the first refusal, even within a re
   }
 
   expect log_of(reports, 2 * head_start + spare_lines) == expected_log(requests, spare_lines)
+}
+
+const too_large: List<Text> = ["1000000000 0 1000000000 upload"]
+
+// `lines` has that many operations, and `too_large` one that's over the quota of bytes.
+type QuotaStep = lines(Service, Instance, Few) | too_large(Service) | next_round
+
+// Each of `counted` begins with its service's name.
+fn most_lines(services: [Text], counted: Set<Text>) -> Text {
+  lines = services.map(service => counted.count(key => key.starts_with(service)))
+  "; {services[lines.find(lines.max() else never) else never]} has the most lines"
+}
+
+test "the log has each team's first refusal in a round, whatever other teams send" (
+  quota: Few,
+  steps: List<QuotaStep>,
+) {
+  var server = Server(Config { ..example, teams: three_teams([1, 1, 1]), lines_per_team: quota })
+  var round: Round = 1, expected = List<Text>()
+  var counted = List.filled(3, Set<Text>()), was_logged = [false; 3]
+  for step in steps {
+    (service, instance, lines) = match step {
+      :lines(service, instance, count) =>
+        (service, instance, List.filled_by(count, n => "1 0 9 {n}"))
+      :too_large(service) => (service, Instance.a, copy too_large)
+      :next_round => {
+        round += 1
+        counted = List.filled(3, Set<Text>())
+        was_logged = [false; 3]
+        continue
+      }
+    }
+
+    team = team_services.find_where(services => services.has(service.name)) else never
+    for line in lines {
+      key = "{service.name} {instance.name} {line}"
+      if step is :lines(..) and (counted[team].has(key) or counted[team].size < quota) {
+        counted[team].add(key)
+      } else if not replace(edit was_logged[team], true) {
+        ending = if counted[team].size == quota {
+          most_lines(team_services[team], counted[team])
+        } else {
+          ""
+        }
+
+        expected.push(
+          "team team-{team} is over a quota, starting with a line from {service.name}{ending}"
+        )
+      }
+    }
+
+    _ = send(edit server, :report, round, "{service.name} {instance.name}", lines.join("\n"))
+    expect Log.line.calls.map(call => call.args.s.unquoted()) == expected
+  }
 }
