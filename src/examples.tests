@@ -1,4 +1,5 @@
 // Worked examples of `report`, with the settings in example.json unless they say otherwise.
+import ./config { Config, TeamConfig }
 import ./helpers { example, first, orders, routes, second, second_replies, send, web_1, web_2 }
 import ./server { Server }
 
@@ -88,6 +89,50 @@ test "when a team can't pay its minimums, large ones don't crowd out a small one
   large = List.filled_by(10, n => "\n1 0 100000 b{n}").join("")
   expect second_reply("1 0 500 a{large}")
     == "0\n{List.filled_by(10, n => "0.9995 b{n}\n").join("")}1 a\n"
+}
+
+test "errors give an operation more weight for six rounds" {
+  var server = Server(example)
+  _ = send(edit server, :report, 1, web_1, "{orders}\n20000 600 1000 POST /pay")
+  for round in 2..=12 {
+    (orders_rate, pay_rate) = if round <= 7 { ("0.01015", "0.03985") } else { ("0.025", "0.025") }
+    expect send(edit server, :report, round, web_1, "{orders}\n20000 0 1000 POST /pay")
+      == "0\n{orders_rate} POST /orders\n{pay_rate} POST /pay\n"
+  }
+}
+
+test "that weight goes by whole percents of all instances' requests" {
+  (errors, orders_rate, pay_rate) = each((99, "0.025", "0.025"), (100, "0.01675", "0.03325"))
+  expect second_replies(:report, [
+    (web_1, "{orders}\n100 100 1000 POST /pay"),
+    (web_2, "19900 {errors} 1000 POST /pay"),
+  ]) == ["0\n{orders_rate} POST /orders\n{pay_rate} POST /pay\n", "0\n{pay_rate} POST /pay\n"]
+}
+
+fn expect_orders_and_search(config: Config, orders_rate: Str, search_rate: Str) {
+  expect second_replies(
+    :report,
+    [(web_1, orders), ("search s-1", "20000 0 1000 GET /search")],
+    config,
+  ) == ["0\n{orders_rate} POST /orders\n", "0\n{search_rate} GET /search\n"]
+}
+
+test "minimums come out of a team's own share, unless there's a reserve to pay them" {
+  config = Config { ..example, minimum_traces: 50 }
+  expect_orders_and_search(Config { ..config, reserve_percent: 0 }, "0.0375", "0.0125")
+  expect_orders_and_search(Config { ..config, reserve_percent: 100 }, "0.03625", "0.01375")
+}
+
+test "the share of a team with no services goes to the others" {
+  teams = example.teams + [TeamConfig { name: "empty", weight: 4, services: [] }]
+  expect_orders_and_search(Config { ..example, teams }, "0.037375", "0.012625")
+}
+
+test "a refused line isn't remembered, so the instance's next one counts" {
+  var server = Server(example)
+  _ = send(edit server, :report, first, web_1, "100001 0 1000000000 POST /orders")
+  _ = send(edit server, :report, first, web_1, orders)
+  expect send(edit server, :report, second, web_1, orders) == "0\n0.05 POST /orders\n"
 }
 
 // Sends `known` in two rounds running, with `added` in the second.

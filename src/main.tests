@@ -262,12 +262,22 @@ test "the server stops at once when it's told to" {
 test "a bad config stops the server from starting, and says why" {
   (bad, reason) = each(
     (two_teams.replace("search", "shop"), "a service is listed twice"),
+    (two_teams.replace(`"teams"`, `"round_second": 10, "teams"`), "round_second"),
     (with_quota(0), "lines_per_team"),
     (with_quota(2_000_001), "lines_per_team"),
   )
   scenarios.run(main, autostart: false, files: [("config.json", bad)], () => {
     since = checkpoint()
     _ = scenarios.run_command(arguments.join(" "))
+    expect since.exit_codes() == [2] and since.was_logged(reason)
+  })
+}
+
+test "so does a config that isn't given, or doesn't exist" {
+  (option, reason) = each(("", "--config"), ("--config missing.json", "missing.json"))
+  scenarios.run(main, autostart: false, () => {
+    since = checkpoint()
+    _ = scenarios.run_command("--listen 127.0.0.1:8090 {option}")
     expect since.exit_codes() == [2] and since.was_logged(reason)
   })
 }

@@ -92,6 +92,29 @@ test "a huge trace has no part in the limits once it's more than six rounds old"
     == "0 0\n0.04975 995000 POST /orders\n1 5000 POST /export\n"
 }
 
+test "a silent round loses an instance its limit, but its earlier calls still count" {
+  var server = Server(example)
+  _ = send(edit server, :metered, 1, web_1, orders)
+  for round in 3..=8 {
+    told = match round {
+      3 => "0 0"
+      4..=7 => "0.05 1000000"
+      else => "1 1000000"
+    }
+
+    expect send(edit server, :metered, round, web_1, "1000 0 1000 POST /orders")
+      == "0 0\n{told} POST /orders\n"
+  }
+}
+
+test "with no budget, every rate and limit is 0" {
+  var server = Server(Config { ..example, bytes_per_second: 0 })
+  for round in [first, second] {
+    expect send(edit server, :report, round, web_1, orders) == "0\n0 POST /orders\n"
+    expect send(edit server, :metered, round, web_2, orders) == "0 0\n0 0 POST /orders\n"
+  }
+}
+
 test "a crowded reply stops at 1,200 bytes" {
   reply = second_replies(:metered, [(web_1, "{routes(100, 199, "1 0 1000")}{orders}\n")])[0]
   expect reply == "1 1000\n0.045 900000 POST /orders\n{routes(100, 128, "1 1000")}"
