@@ -46,7 +46,10 @@ pub type Census {
   claim every _, tally in @tallies { tally.traffic.requests > 0 or tally.traffic.bytes == 0 }
   claim every method { @max_lines == old @max_lines }
 
-pub type Outcome = counted | repeat | over_quota
+// A team has a quota of lines and one of operations, and each operation has one of bytes.
+pub type Quota = lines | operations | bytes
+
+pub type Outcome = counted | repeat | over_quota(Quota)
 
 pub fn Census.new(max_lines: LineQuota) -> Census {
   claim result.tallies.is_empty() and result.max_lines == max_lines
@@ -87,16 +90,25 @@ pub spec fn Census.largest_trace(self, operation: Operation) -> Int {
   @tallies.get(operation)?.largest_trace else 0
 }
 
-pub fn Census.has_room(self, operation: Operation, count: Count) -> Bool {
-  // The quotas in NOTES.md keep a line out, and nothing else does.
-  claim result
-    == (@tallies.values().sum(tally => tally.instances.size) < @max_lines
-      and (@tallies.size < 10_000 or @tallies.has(operation))
-      and @traffic(operation).bytes + count.requests * count.trace_bytes <= 100_000_000_000_000)
+// The first of the quotas in README.md that a new line would go over. Nothing else keeps one out.
+pub spec fn Census.quota_against(self, operation: Operation, count: Count) -> Quota? {
+  if @tallies.values().sum(tally => tally.instances.size) >= @max_lines { return :lines }
+  if @tallies.size >= 10_000 and not @tallies.has(operation) { return :operations }
+  bytes = @traffic(operation).bytes + count.requests * count.trace_bytes
+  if bytes > 100_000_000_000_000 { :bytes } else { none }
+}
 
-  @lines < @max_lines
-    and (@tallies.size < max_operations or @tallies.has(operation))
-    and count.requests * count.trace_bytes <= max_total - @traffic(operation).bytes
+pub spec fn Census.has_room(self, operation: Operation, count: Count) -> Bool {
+  @quota_against(operation, count) is none
+}
+
+fn Census.full_quota(self, operation: Operation, count: Count) -> Quota? {
+  claim result == @quota_against(operation, count)
+
+  if @lines >= @max_lines { return :lines }
+  if @tallies.size >= max_operations and not @tallies.has(operation) { return :operations }
+  if count.requests * count.trace_bytes > max_total - @traffic(operation).bytes { return :bytes }
+  none
 }
 
 // True if both have the same traffic and sizes for the operation, from the same instances.
@@ -125,7 +137,7 @@ pub spec fn Census.adds_line(
 pub fn Census.add(edit self, operation: Operation, instance: Str, count: Count) -> Outcome {
   // An instance is counted the first time, if there's room, and after that nothing changes.
   claim (result is :repeat) == (old self).has(operation, instance)
-  claim if result is :over_quota { not (old self).has_room(operation, count) }
+  claim if result is :over_quota(quota) { quota == (old self).quota_against(operation, count) }
   claim if result is not :counted { identical(self, old self) }
   claim if result is :counted { @adds_line(old self, operation, instance, count) }
 
@@ -146,7 +158,7 @@ pub fn Census.add(edit self, operation: Operation, instance: Str, count: Count) 
   }
 
   if @has(operation, instance) { return :repeat }
-  if not @has_room(operation, count) { return :over_quota }
+  if @full_quota(operation, count) is some(quota) { return :over_quota(quota) }
 
   bytes = count.requests * count.trace_bytes
   edit tally = @tallies.get_or_insert(operation, Tally {})

@@ -27,7 +27,7 @@ test "the largest trace size comes from the counted lines alone" {
   _ = census.add(operation("pay"), "b", count(0, 8000))
   _ = census.add(operation("pay"), "c", count(0, 100))
   expect census.add(operation("pay"), "a", count(0, 90_000)) == :repeat
-  expect census.add(operation("pay"), "d", count(1_000_000_000, 1_000_000)) == :over_quota
+  expect census.add(operation("pay"), "d", count(1_000_000_000, 1_000_000)) == :over_quota(:bytes)
   expect census.tallies[operation("pay")].largest_trace == 8000
 }
 
@@ -36,7 +36,7 @@ test "each instance's bytes are kept, from its counted line alone" {
   _ = census.add(operation("pay"), "a", count(10, 100))
   _ = census.add(operation("pay"), "b", count(0, 500))
   expect census.add(operation("pay"), "b", count(99)) == :repeat
-  expect census.add(operation("pay"), "c", count(1_000_000_000, 1_000_000)) == :over_quota
+  expect census.add(operation("pay"), "c", count(1_000_000_000, 1_000_000)) == :over_quota(:bytes)
   expect census.tallies[operation("pay")].instances == Map.of_pairs([("a", 1000), ("b", 0)])
 }
 
@@ -46,7 +46,7 @@ test "a team at its quota of operations can still report those that it has" {
     expect census.add(operation("{n}"), "a", count(1)) == :counted
   }
 
-  expect census.add(operation("new"), "a", count(1)) == :over_quota
+  expect census.add(operation("new"), "a", count(1)) == :over_quota(:operations)
   expect census.add(operation("0"), "b", count(1)) == :counted
 }
 
@@ -57,13 +57,14 @@ test "a team has a quota of lines" {
     expect census.add(operation("pay"), "{n}", count(1)) == :counted
   }
 
-  expect census.add(operation("pay"), "late", count(1)) == :over_quota
+  expect census.add(operation("pay"), "late", count(1)) == :over_quota(:lines)
   expect census.add(operation("pay"), "0", count(1)) == :repeat
 }
 
 test "a count that would take an operation past its largest total is refused" {
   var census = Census(250_000)
-  expect census.add(operation("pay"), "a", count(1_000_000_000, 1_000_000_000)) == :over_quota
+  expect census.add(operation("pay"), "a", count(1_000_000_000, 1_000_000_000))
+    == :over_quota(:bytes)
   expect census.add(operation("pay"), "a", count(1_000_000_000, 100_000)) == :counted
-  expect census.add(operation("pay"), "b", count(1, 1)) == :over_quota
+  expect census.add(operation("pay"), "b", count(1, 1)) == :over_quota(:bytes)
 }

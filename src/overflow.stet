@@ -1,5 +1,5 @@
-// Says why a line was refused, so that the log can point at the service that filled the quota.
-import ./census { Census, Operation, Tally, max_operations }
+// Finds the service that filled a quota, so that the log can point at it.
+import ./census { Census, Operation, Quota, Tally }
 import ./report { Name }
 
 // The quota that was full. One that a team's services share has the service with the most of it.
@@ -48,21 +48,19 @@ fn service_with_most(census: Census, services: [Name], amount: fn(Tally) -> Size
   services.max_by(service => totals.get(service) else 0) else never
 }
 
-// For a line about `operation` that `census` has just refused. This reads the whole census, so it's
-// too slow to call for each line of a flood.
-pub fn overflow_of(census: Census, operation: Operation, services: [Name]) -> Overflow {
+// This reads the whole census, so it's too slow to call for each refused line of a flood.
+pub fn overflow_of(census: Census, quota: Quota, services: [Name]) -> Overflow {
   proved require not services.is_empty()
   claim match result {
-    :lines(service) => has_most(service, census, services, tally => tally.instances.size)
-    :operations(service) => has_most(service, census, services, _ => 1)
-    :bytes => true
+    :lines(service) =>
+      quota is :lines and has_most(service, census, services, tally => tally.instances.size)
+    :operations(service) => quota is :operations and has_most(service, census, services, _ => 1)
+    :bytes => quota is :bytes
   }
 
-  if census.lines == census.max_lines {
-    :lines(service_with_most(census, services, tally => tally.instances.size))
-  } else if census.tallies.size == max_operations and not census.tallies.has(operation) {
-    :operations(service_with_most(census, services, _ => 1))
-  } else {
-    :bytes
+  match quota {
+    :lines => :lines(service_with_most(census, services, tally => tally.instances.size))
+    :operations => :operations(service_with_most(census, services, _ => 1))
+    :bytes => :bytes
   }
 }

@@ -151,9 +151,9 @@ pub fn Team.count(edit self, report: Report) -> Overflow? {
       })
 
     operation = Operation { service: report.service, name }
-    if @open.add(operation, report.instance, count) is :over_quota and not @is_over_quota {
+    if @open.add(operation, report.instance, count) is :over_quota(quota) and not @is_over_quota {
       @is_over_quota = true
-      first_overflow = overflow_of(@open, operation, @services)
+      first_overflow = overflow_of(@open, quota, @services)
     }
   }
 
