@@ -191,7 +191,7 @@ pub fn Sampler.submit(edit self, report: Report) -> Answer fails Refusal {
   // The report is counted once, for its own team, and the other teams are left alone.
   claim every at, team in old @teams {
     if succeeds and @team_positions.get(report.service) == at {
-      is_counted(report, team.open, @teams[at].open) and @teams[at].differs_only_in_open(team)
+      is_counted(report, team.open, @teams[at].open) and @teams[at].differs_only_in_counting(team)
     } else {
       identical(@teams[at], team)
     }

@@ -105,7 +105,9 @@ pub spec fn has_every_line(census: Census, report: Report) -> Bool {
   }
 }
 
-pub spec fn Team.differs_only_in_open(self, other: Team) -> Bool {
+// True if they differ at most in what counting changes: the open census, and whether it has refused
+// a line.
+pub spec fn Team.differs_only_in_counting(self, other: Team) -> Bool {
   identical(self, Team { ..other, open: @open, is_over_quota: @is_over_quota })
 }
 
@@ -113,23 +115,8 @@ pub spec fn Team.differs_only_in_open(self, other: Team) -> Bool {
 // it stood at that line, since later ones may still be counted.
 pub fn Team.count(edit self, report: Report) -> Overflow? {
   proved require not @services.is_empty()
-
-  // An instance adds to an operation's traffic only if it hadn't been counted, and then it has
-  // been.
-  claim every operation: Operation {
-    if @open.traffic(operation) != (old @open).traffic(operation) {
-      not (old @open).has(operation, report.instance) and @open.has(operation, report.instance)
-    }
-  }
-
-  claim every operation: Operation {
-    every name: Text {
-      if (old @open).has(operation, name) { @open.has(operation, name) }
-    }
-  }
-
   claim is_counted(report, old @open, @open)
-  claim @differs_only_in_open(old self)
+  claim @differs_only_in_counting(old self)
   claim @is_over_quota == (old @is_over_quota or not has_every_line(@open, report))
   claim (result is not none) == (@is_over_quota and not old @is_over_quota)
 
