@@ -14,6 +14,7 @@ import ./history { MinimumTraces, Sample }
 import ./holders { Holders }
 import ./limits { Headroom, headroom_weight, limit_for, part_of }
 import ./overflow { Overflow }
+import ./plan { Budget }
 import ./report { Count, Name, Report }
 import ./rounds { Round }
 import ./shares { Bytes, part_by_weight }
@@ -58,6 +59,24 @@ pub type Sampler {
     }
   }
 
+// Divides the budget among the operations in the teams' closed censuses.
+fn make_plan(budget: Budget, minimum_traces: MinimumTraces, teams: [Team]) -> (Grants, Headroom) {
+  proved require have_separate_operations(teams)
+
+  applications = teams.map(team => team.application(minimum_traces, budget.max_minimum()))
+  grants = Grants(budget, applications)
+  headroom = Headroom(grants.unallotted(), teams)
+  (grants, headroom)
+}
+
+spec fn have_separate_operations(teams: [Team]) -> Bool {
+  every at, team in teams {
+    every earlier in 0..at {
+      every operation, _ in team.closed.tallies { not teams[earlier].closed.tallies.has(operation) }
+    }
+  }
+}
+
 pub fn Sampler.new(config: Config) -> Sampler {
   claim result.grants.budget == config.budget()
   claim identical(result.config, config)
@@ -70,18 +89,16 @@ pub fn Sampler.new(config: Config) -> Sampler {
 
   teams =
     config.teams.map(team => Team(team.name, team.weight, team.services, config.lines_per_team))
-  budget = config.budget()
-  applications = teams.map(team => team.application(config.minimum_traces, budget.max_minimum()))
-  first_plan = Grants(budget, applications)
+  (grants, headroom) = make_plan(config.budget(), config.minimum_traces, teams)
   Sampler {
     config: proof_only(config),
     minimum_traces: config.minimum_traces,
     team_positions: config.team_positions(),
-    round: 0,
-    headroom: Headroom(first_plan.unallotted(), teams),
-    holders: Holders(),
-    grants: first_plan,
     teams,
+    round: 0,
+    grants,
+    headroom,
+    holders: Holders(),
   }
 }
 
@@ -110,9 +127,8 @@ pub fn Sampler.advance(edit self, round: Round) {
   }
 
   @round = round
-  max_minimum = @grants.budget.max_minimum()
-  applications = @teams.map(team => team.application(@minimum_traces, max_minimum))
-  @grants = Grants(@grants.budget, applications)
-  @headroom = Headroom(@grants.unallotted(), @teams)
+  (grants, headroom) = make_plan(@grants.budget, @minimum_traces, @teams)
+  @grants = grants
+  @headroom = headroom
   @holders = Holders()
 }
