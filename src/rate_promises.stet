@@ -1,6 +1,19 @@
-// What rates promise. These put the modules' claims together, and say what they mean for one
-// operation.
+// What counting and rates promise. These put the modules' claims together, and say what they mean
+// for one operation.
 part of sampler
+
+// Sending a line again leaves its operation's traffic and trace size as they were.
+pub proof fn repeat_adds_nothing(before: Sampler, after: Sampler, report: Report) {
+  require after.has_counted(report, before)
+  claim every at, team in before.teams {
+    every operation: Operation {
+      if team.open.has(operation, report.instance) {
+        after.teams[at].open.traffic(operation) == team.open.traffic(operation)
+          and after.teams[at].open.largest_trace(operation) == team.open.largest_trace(operation)
+      }
+    }
+  }
+}
 
 // If the counted traffic carries on, it records no more than the grant, whoever now serves it.
 pub proof fn counted_traffic_fits_its_grant(sampler: Sampler, at: Size, operation: Operation) {

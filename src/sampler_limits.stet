@@ -84,6 +84,16 @@ pub spec fn Sampler.gives_only_to(self, report: Report, before: Sampler) -> Bool
   }
 }
 
+// True if every line has the limit that it had `before`, and the same holder, or still none.
+pub spec fn Sampler.has_same_limits(self, before: Sampler) -> Bool {
+  every operation: Operation {
+    every owner: Text {
+      @limit_due(operation, owner) == before.limit_due(operation, owner)
+        and @holder(operation, owner) == before.holder(operation, owner)
+    }
+  }
+}
+
 // True if every line has the limit that it had `before`, and the same holder if it had one.
 pub spec fn Sampler.keeps_limits_of(self, before: Sampler) -> Bool {
   every operation: Operation {

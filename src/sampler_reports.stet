@@ -43,66 +43,37 @@ pub spec fn Sampler.answers(self, report: Report, rates: [OperationRate]) -> Boo
   }
 }
 
-pub fn Sampler.submit(edit self, report: Report) -> Answer fails Refusal {
-  // A report is only accepted in one round, so a copy that comes later can't count again.
-  claim succeeds == @accepts(report)
-  claim if fails { identical(self, old self) }
-  claim @round == old @round and identical(@grants, old @grants)
-
-  // No request changes a line's limit in this round.
-  claim every operation: Operation {
-    every instance: Text {
-      @limit_due(operation, instance) == (old self).limit_due(operation, instance)
-    }
-  }
-
-  // Only giving out limits changes who holds them.
-  claim every operation: Operation {
-    every owner: Text {
-      @holder(operation, owner) == (old self).holder(operation, owner)
-    }
-  }
-
-  // Sending a line again leaves its operation's traffic and trace size as they were.
-  claim every at, team in old @teams {
-    every operation: Operation {
-      if team.open.has(operation, report.instance) {
-        @teams[at].open.traffic(operation) == team.open.traffic(operation)
-          and @teams[at].open.largest_trace(operation) == team.open.largest_trace(operation)
-      }
-    }
-  }
-
-  // The report is counted once, for its own team, and the other teams are left alone.
-  claim every at, team in old @teams {
-    if succeeds and @team_positions.get(report.service) == at {
+// True if the report has been counted once, for its own team, and the other teams are as `before`.
+pub spec fn Sampler.has_counted(self, report: Report, before: Sampler) -> Bool {
+  @teams.size == before.teams.size and every at, team in before.teams {
+    if @team_positions.get(report.service) == at {
       is_counted(report, team.open, @teams[at].open) and @teams[at].differs_only_in_counting(team)
     } else {
       identical(@teams[at], team)
     }
   }
+}
 
-  // An instance is given an operation's rate in the plan, or nothing.
-  claim if succeeds {
-    every entry in result.rates {
-      operation = Operation { service: report.service, name: entry.name }
-      entry.rate == 0 or entry.rate == @grants.rate(operation)
-    }
-  }
+// True if the answer names the service's own team, and has an overflow just when this is the first
+// time in the round that the team had a line refused.
+spec fn Sampler.notes_overflow(self, report: Report, before: Sampler, answer: Answer) -> Bool {
+  at = @team_positions.get(report.service) else return false
+  earlier = before.teams.get(at) else return false
+  team = @teams[at]
+  answer.team == @config.teams[at].name
+    and team.is_over_quota == (earlier.is_over_quota or not has_every_line(team.open, report))
+    and (answer.first_overflow is not none) == (team.is_over_quota and not earlier.is_over_quota)
+}
 
-  // Each of its operations is answered, with exactly the rate that this instance is due.
+pub fn Sampler.submit(edit self, report: Report) -> Answer fails Refusal {
+  // A report is only accepted in one round, so a copy that comes later can't count again.
+  claim succeeds == @accepts(report)
+  claim if fails { identical(self, old self) }
+  claim @round == old @round and identical(@grants, old @grants)
+  claim @has_same_limits(old self)
+  claim if succeeds { @has_counted(report, old self) }
   claim if succeeds { @answers(report, result.rates) }
-
-  // The answer names the service's own team, and says whether this is the first time in the
-  // round that it had a line refused.
-  claim if succeeds {
-    @team_positions.get(report.service) is some(at)
-      and result.team == @config.teams[at].name
-      and @teams[at].is_over_quota
-        == ((old @teams)[at].is_over_quota or not has_every_line(@teams[at].open, report))
-      and (result.first_overflow is not none)
-        == (@teams[at].is_over_quota and not (old @teams)[at].is_over_quota)
-  }
+  claim if succeeds { @notes_overflow(report, old self, result) }
 
   position = @team_positions.get(report.service) else fail :unknown_service
   if report.round != @round - 1 { fail :wrong_round }
