@@ -141,13 +141,7 @@ pub fn Census.add(edit self, operation: Operation, instance: Str, count: Count) 
   claim if result is not :counted { identical(self, old self) }
   claim if result is :counted { @adds_line(old self, operation, instance, count) }
 
-  // Nobody who was counted is forgotten, and no other operation changes.
-  claim every other: Operation {
-    every name: Text {
-      if (old self).has(other, name) { @has(other, name) }
-    }
-  }
-
+  // No other operation changes.
   claim every other: Operation { other == operation or @agrees_on(other, old self) }
 
   // A line that had no room still has none.

@@ -46,7 +46,6 @@ pub spec fn Config.has_positions(self, positions: Map<Text, Size>) -> Bool {
 
 // Gives each service's team, as a position in `teams`.
 pub fn Config.team_positions(self) -> Map<Text, Size> {
-  claim every _, position in result { position < @teams.size }
   claim @has_positions(result)
 
   var positions = Map<Text, Size>()

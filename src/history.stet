@@ -34,8 +34,6 @@ pub spec fn History.follows(self, before: History, round: Round, traffic: Traffi
 
 // Call this once for each round in which the operation was reported, even with no requests.
 pub fn History.add(edit self, round: Round, traffic: Traffic) {
-  claim every sample in @recent { round - sample.round < rounds_remembered }
-  claim if traffic.requests > 0 { @recent.has(Sample { round, traffic }) }
   claim @follows(old self, round, traffic)
 
   @recent.retain(sample => is_recent(sample.round, round))
@@ -75,11 +73,10 @@ pub fn History.need(self, minimum_traces: MinimumTraces) -> Need {
   proved require not @recent.is_empty()
   claim 1 <= result.demand <= census.max_total
 
-  // The demand covers every recent round, and is no more than one of them really had.
+  // The demand covers every recent round.
   claim every sample in @recent { result.demand >= sample.traffic.bytes }
-  claim any sample in @recent { result.demand == sample.traffic.bytes }
 
-  // The minimum pays for `minimum_traces` of that same round's traces.
+  // It's what one of them really had, and the minimum pays for `minimum_traces` of its traces.
   claim any sample in @recent {
     result.demand == sample.traffic.bytes and result.minimum == sample.cost(minimum_traces)
   }

@@ -16,7 +16,6 @@ pub spec fn headroom_weight(team: Team) -> Int {
 
 pub fn Headroom.new(bytes: Supply, teams: [Team]) -> Headroom {
   claim result.bytes == bytes and result.total_weight == teams.sum(team => headroom_weight(team))
-  claim every team in teams { headroom_weight(team) <= result.total_weight }
 
   total_weight = teams.sum(team => if team.closed.lines > 0 { Int(team.weight) } else { 0 })
   Headroom { bytes, total_weight }

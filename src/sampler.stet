@@ -31,7 +31,6 @@ pub type Sampler {
   headroom: Headroom,
   holders: Holders,
 }
-  claim every _, position in @team_positions { position < @teams.size }
   // The budget, the minimum, the teams and their quota of lines are always the config's.
   claim @grants.budget == @config.budget() and @minimum_traces == @config.minimum_traces
   claim @config.has_positions(@team_positions)
@@ -78,7 +77,6 @@ spec fn have_separate_operations(teams: [Team]) -> Bool {
 }
 
 pub fn Sampler.new(config: Config) -> Sampler {
-  claim result.grants.budget == config.budget()
   claim identical(result.config, config)
   claim result.holders.is_empty()
 
@@ -107,7 +105,6 @@ pub fn Sampler.advance(edit self, round: Round) {
   // A round never comes back, and never gets a second plan.
   claim @round == max(old @round, round)
   claim if round <= old @round { identical(self, old self) }
-  claim @grants.budget == old @grants.budget
 
   // What was counted in the old round goes into the past, and the new one starts from nothing.
   claim if round > old @round {
