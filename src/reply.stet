@@ -1,4 +1,5 @@
 // Writes the replies. None begins as a request does, so two servers can't keep each other talking.
+import ./crowding
 import ./grants { Rate, full_rate }
 import ./rounds { RoundTime }
 import ./sampler { OperationLimit, OperationRate }
@@ -41,69 +42,10 @@ fn rate_text(rate: Rate) -> Text {
 
 fn rate_line(entry: OperationRate) -> Text { "{rate_text(entry.rate)} {entry.name}\n" }
 
-// Item n of the result is the sum of the first n numbers.
-fn running_totals(numbers: [Size]) -> List<i128> {
-  claim result.size == numbers.size + 1
-  claim every n, total in result { 0 <= total <= n * (1 << 56) }
-
-  var totals: List<i128> = [0]
-  for at, number in numbers { totals.push(totals[at] + number) }
-  totals
-}
-
-// Chooses a range of `rising`, which is sorted by rate, to leave out so that the rest fits in
-// `room` with the default. All of that range will get its lowest rate, so this picks the one that
-// loses the least. Returns none if every such range would cut an operation to 0.
-fn cheapest_omission(rising: [OperationRate], room: Size) -> (Int, Int)? {
-  sizes = running_totals(rising.map(entry => Size(rate_line(entry).size)))
-  if sizes[rising.size] + "0".size <= room { return (0, 0) }
-
-  sums = running_totals(rising.map(entry => Size(entry.rate)))
-  var best: (Int, Int)? = none, least_loss = i128.max_value(), end = 0
-  for start, lowest in rising {
-    room_for_lines = room - rate_text(lowest.rate).size
-    if sizes[start] > room_for_lines { break }
-    end = max(end, start)
-    while sizes[start] + sizes[rising.size] - sizes[end] > room_for_lines { end += 1 }
-    loss = sums[end] - sums[start] - i128(end - start) * lowest.rate
-    cuts_to_zero = lowest.rate == 0 and loss > 0
-    if loss < least_loss and not cuts_to_zero {
-      best = (start, end)
-      least_loss = loss
-    }
-  }
-
-  best
-}
-
-// Says which of `rising` to list when the default has to be 0. As many rates above 0 are listed as
-// there would be with the shortest lines, so each of those has a slot. Going from the highest rate
-// down, a longer line can take a slot if the spare bytes make up the difference.
-fn most_that_fit(rising: [OperationRate], room: Size) -> List<Bool> {
-  claim result.size == rising.size
-
-  zeros = rising.count(entry => entry.rate == 0)
-  sizes = rising[zeros..].map(entry => Size(rate_line(entry).size))
-  var slots = List<Size>(), spare = room - "0".size
-  for size in sizes.sorted() {
-    if size > spare { break }
-    slots.push(size)
-    spare -= size
-  }
-
-  var is_listed = List.filled(rising.size, false)
-  for at, size in reverse sizes {
-    invariant spare + slots.sum() <= room
-
-    if slots.is_empty() { break }
-    slot = min(slots.partition_point(each => each < size), slots.size - 1)
-    if size - slots[slot] <= spare {
-      spare -= size - slots.remove(slot)
-      is_listed[zeros + at] = true
-    }
-  }
-
-  is_listed
+fn measure(entry: OperationRate) -> crowding.Line {
+  rate_size = rate_text(entry.rate).size
+  size = rate_size + " ".size + entry.name.size + "\n".size
+  crowding.Line { rate: entry.rate, size, size_as_default: rate_size }
 }
 
 // `lines` is the text of `listed`. `default` is for the others, and is none if there aren't any.
@@ -133,11 +75,7 @@ fn fit(entries: [OperationRate], room: Size) -> Listing {
   }
 
   rising = entries.sorted_by(entry => entry.rate)
-  is_chosen = match cheapest_omission(rising, room) {
-    some((start, end)) => List.filled_by(rising.size, at => not (start <= at < end))
-    none => most_that_fit(rising, room)
-  }
-
+  is_chosen = crowding.choose(rising.map(entry => measure(entry)), room)
   var listing = Listing {}
   for at, entry in rising {
     invariant every done in rising[..at] {
