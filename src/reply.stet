@@ -17,6 +17,9 @@ pub fn bad_line(id: u64, number: Int) -> Text { "error {id} bad-line {number}\n"
 
 pub fn unknown_service(id: u64) -> Text { "error {id} unknown-service\n" }
 
+// No rate's text is longer than one with all nine places.
+const max_rate_size = "0.123456789".size
+
 // Writes a rate exactly, as a decimal from 0 to 1.
 fn rate_text(rate: Rate) -> Text {
   claim never panics
@@ -42,6 +45,7 @@ fn rate_text(rate: Rate) -> Text {
 
 fn rate_line(entry: OperationRate) -> Text { "{rate_text(entry.rate)} {entry.name}\n" }
 
+// Works out the size of `rate_line` without writing it.
 fn measure(entry: OperationRate) -> crowding.Line {
   rate_size = rate_text(entry.rate).size
   size = rate_size + " ".size + entry.name.size + "\n".size
@@ -63,16 +67,15 @@ spec fn Listing.covers(self, entries: [OperationRate]) -> Bool {
     }
 }
 
-// `room` is for the lines and the default.
+// Writes the lines that `crowding` chooses. `room` is for them and the default, so it has to be
+// enough for any default alone.
+//
+// The choice is only tested, so each line's room is checked again here. That should never refuse a
+// line, but it's what lets the reply's size be proved, whatever is chosen.
 fn fit(entries: [OperationRate], room: Size) -> Listing {
-  proved require room >= "0.123456789".size
+  proved require room >= max_rate_size
   claim result.lines.size + rate_text(result.default else 0).size <= room
   claim result.covers(entries)
-
-  // The default is safe: it's no higher than the rate of any operation that it stands for.
-  claim every entry in entries {
-    result.listed.has(entry) or (result.default is some(rate) and rate <= entry.rate)
-  }
 
   rising = entries.sorted_by(entry => entry.rate)
   is_chosen = crowding.choose(rising.map(entry => measure(entry)), room)
@@ -110,7 +113,8 @@ pub fn rates(id: u64, time: RoundTime, entries: [OperationRate]) -> Text {
   }
 
   header = "rates {id} {time_fields(time)}"
-  listing = fit(entries, max_size - header.size - 2)
+  around_default = " \n".size  // A space comes before the default, and a newline after it.
+  listing = fit(entries, max_size - header.size - around_default)
   "{header} {rate_text(listing.default else 0)}\n{listing.lines}"
 }
 
