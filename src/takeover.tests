@@ -140,7 +140,7 @@ test "a limit that was taken over can't be passed on in that round, or freed by 
   }
 }
 
-// This is the gap that README.md describes.
+// This is one of the known limitations in README.md.
 test "a replacement keeps its rate, but its own limit is low until its traffic has been counted" {
   half = "10000 0 1000 POST /orders"
   var server = after_web_1(half)
