@@ -8,6 +8,10 @@ fn many(count: Size, prefix: Str, rate: Rate) -> List<OperationRate> {
   List.filled_by(count, n => entry("{prefix} operation {n}", rate))
 }
 
+fn is_listed(reply: Str, name: Str) -> Bool {
+  reply.lines()[1..].any(line => line.cut(' ').1 == name)
+}
+
 expect rates(7, noon, []) == "rates 7 42 6400 10000 0\n"
 
 test "if every operation fits, they're all listed, and the default is 0" {
@@ -55,9 +59,8 @@ test "a reply fits, and gives no operation more than its rate" (id: u64, drawn: 
   reply = rates(id, noon, entries)
   expect reply.size <= 1200
   for each in entries {
-    is_listed = reply.contains(" {each.name}\n")
     given = read_told(reply, each.name).rate
-    expect given <= each.rate and (given == each.rate or not is_listed)
+    expect given <= each.rate and (given == each.rate or not is_listed(reply, each.name))
   }
 }
 
@@ -68,7 +71,7 @@ test "the default is the lowest rate that was left out, and only a crowded reply
   for at, (padding, rate) in drawn { entries.push(entry("op{at}{"x".repeat(padding)}", rate)) }
 
   reply = rates(7, noon, entries)
-  left_out = entries.filter(each => not reply.contains(" {each.name}\n"))
+  left_out = entries.filter(each => not is_listed(reply, each.name))
   expect read_told(reply, "unlisted").rate == (left_out.map(each => each.rate).min() else 0)
 
   // The header takes at most 34 bytes, and a line 13 more than its name.
@@ -158,8 +161,7 @@ fn entries_for(crowd: [Drawn]) -> List<OperationRate> {
   })
 }
 
-test "no reply that fits is better than the one that's sent" (crowd: [Drawn; 9]) {
-  entries = entries_for(crowd)
+fn expect_best_replies(entries: [OperationRate]) {
   replies = all_replies(entries)
 
   // A longer ID leaves less room, so this goes past the edge of many replies, a byte at a time.
@@ -168,17 +170,28 @@ test "no reply that fits is better than the one that's sent" (crowd: [Drawn; 9])
     room = 1200 - "rates {id} 42 6400 10000 \n".size
     best = replies.filter(((size, _)) => size <= room).map(((_, each)) => each).min() else never
     reply = rates(id, noon, entries)
-    left_out = entries.filter(each => not reply.contains(" {each.name}\n"))
+    left_out = entries.filter(each => not is_listed(reply, each.name))
     expect reply.size <= 1200 and shortfall(left_out) == best
     expect read_told(reply, "unlisted").rate == (left_out.map(each => each.rate).min() else 0)
   }
+}
+
+test "no reply that fits is better than the one that's sent" (crowd: [Drawn; 9]) {
+  expect_best_replies(entries_for(crowd))
+}
+
+test "nor is one if the operation that's left out is named 0, which reads like the default" {
+  under_longest = [199, 1, 199, 1, 66, 2, 13, 1, 199]
+  levels: [Level; 9] = [:new, :least, :new, :half, :least, :low, :half, :half, :low]
+  crowd = List.filled_by(9, at => Drawn { under_longest: under_longest[at], level: levels[at] })
+  expect_best_replies(entries_for(crowd))
 }
 
 test "sending the left-out lines again ends with each listed" (crowd: List<Drawn>) {
   var waiting = entries_for(crowd)
   while not waiting.is_empty() {
     reply = rates(7, noon, waiting)
-    left_out = waiting.filter(each => not reply.contains(" {each.name}\n"))
+    left_out = waiting.filter(each => not is_listed(reply, each.name))
     expect left_out.size < waiting.size
     waiting = left_out
   }
