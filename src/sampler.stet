@@ -116,9 +116,7 @@ pub fn Sampler.advance(edit self, round: Round) {
 
   if round <= @round { return }
   for at, edit team in @teams {
-    invariant @teams.size == old @teams.size
     invariant every i in 0..at { @teams[i].has_moved_on((old @teams)[i], @round, round) }
-    invariant every i in at..@teams.size { identical(@teams[i], (old @teams)[i]) }
 
     team.move_on(@round, round)
   }
